@@ -1,0 +1,10 @@
+# provision
+
+Makes a directory's users, groups and roles match a text file. So far it only checks the file.
+
+## The accounts file
+    user NAME EMAIL [FULL NAME]
+    group NAME
+    role NAME
+    member USER of GROUP
+    grant ROLE on RESOURCE to GROUP

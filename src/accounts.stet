@@ -1,0 +1,63 @@
+// The company's accounts, as the administrator wants them or as the directory holds them.
+import smtp
+
+const name_characters = ascii_set("abcdefghijklmnopqrstuvwxyz0123456789._-")
+
+// Names have one spelling. If "Ann" or a look-alike letter could stand beside "ann", a slip in the
+// file would delete an account that it seems to name.
+pub type Name = Text where not it.is_empty() and it.bytes.all(byte => name_characters.has(byte))
+
+pub type Email = Text where smtp.Address.parse_international(it) is not none
+
+pub data Contact { email: Email, full_name: Text }
+pub data Member { user: Name, group: Name }
+
+// What a role is held on: one of the directory's groups, or something outside it.
+pub type Resource = group(Name) | outside(Text)
+
+// Every member of `group` holds `role` on `resource`.
+pub data Grant { role: Name, resource: Resource, group: Name }
+
+pub data Accounts {
+  users: Map<Name, Contact> = Map(),
+  groups: Set<Name> = Set(),
+  roles: Set<Name> = Set(),
+  members: Set<Member> = Set(),
+  grants: Set<Grant> = Set(),
+}
+
+// Something that a membership or a grant needs in order to exist.
+pub type Dependency = user(Name) | group(Name) | role(Name)
+
+pub fn Member.dependencies(self) -> List<Dependency> { [:user(@user), :group(@group)] }
+
+pub fn Grant.dependencies(self) -> List<Dependency> {
+  match @resource {
+    :group(target) => [:role(@role), :group(@group), :group(target)]
+    :outside(_) => [:role(@role), :group(@group)]
+  }
+}
+
+pub fn Accounts.has(self, dependency: Dependency) -> Bool {
+  match dependency {
+    :user(name) => @users.has(name)
+    :group(name) => @groups.has(name)
+    :role(name) => @roles.has(name)
+  }
+}
+
+pub fn Accounts.first_missing(self, dependencies: [Dependency]) -> Dependency? {
+  for dependency in dependencies {
+    if not @has(dependency) { return dependency }
+  }
+
+  none
+}
+
+pub fn Dependency.describe(self) -> Text {
+  match self {
+    :user(name) => "user {name}"
+    :group(name) => "group {name}"
+    :role(name) => "role {name}"
+  }
+}

@@ -1,0 +1,126 @@
+// Reads the administrator's file of wanted accounts. README.md describes its lines.
+import ./accounts { Accounts, Contact, Dependency, Email, Grant, Member, Name, Resource }
+
+pub type Problem =
+  | unprintable
+  | unknown_keyword(Text)
+  | wrong_form(expected: Text)
+  | bad_name(Text)
+  | bad_email(Text)
+  | repeated_user(Name)
+  | undeclared(Dependency)
+
+pub data Mistake { line_number: Int, problem: Problem }
+
+type Line = blank | user(Name, Contact) | group(Name) | role(Name) | member(Member) | grant(Grant)
+
+// Any mistake refuses the whole file, since a line that was skipped would become a removal.
+pub fn parse(text: Str) -> Accounts {
+  var lines = List<Line>()
+  for index, line in text.trim_prefix("\u{feff}").lines() {
+    lines.push(parse_line(line) catch problem { fail Mistake { line_number: index + 1, problem } })
+  }
+
+  // Lines may come in any order, so what they refer to is read first.
+  var wanted = read_declarations(lines)
+  for index, line in lines {
+    if line is :member(member) {
+      check_declared(wanted, member.dependencies(), index + 1)
+      wanted.members.add(member)
+    } else if line is :grant(grant) {
+      check_declared(wanted, grant.dependencies(), index + 1)
+      wanted.grants.add(grant)
+    }
+  }
+
+  wanted
+}
+
+fn read_declarations(lines: [Line]) -> Accounts {
+  var declared = Accounts {}
+  for index, line in lines {
+    match line {
+      :user(name, contact) => {
+        if declared.users.has(name) {
+          fail Mistake { line_number: index + 1, problem: :repeated_user(name) }
+        }
+
+        declared.users[name] = contact
+      }
+      :group(name) => declared.groups.add(name)
+      :role(name) => declared.roles.add(name)
+      :blank | :member(_) | :grant(_) => {}
+    }
+  }
+
+  declared
+}
+
+fn check_declared(declared: Accounts, dependencies: [Dependency], line_number: Int) {
+  if declared.first_missing(dependencies) is some(missing) {
+    fail Mistake { line_number, problem: :undeclared(missing) }
+  }
+}
+
+fn parse_line(line: Str) -> Line {
+  // The plan repeats these words on a terminal, where such a character could hide a step. A stray
+  // carriage return could also hide the next line in a comment.
+  if line.chars.any(character => character != '\t' and character.is_unsafe_to_print()) {
+    fail Problem.unprintable
+  }
+
+  var words = line.words().list()
+  if words.find_where(word => word.starts_with("#")) is some(comment) { words.truncate(comment) }
+
+  match words {
+    [] => :blank
+    ["user", name, email, ..] => :user(parse_name(name), parse_contact(email, words[3..]))
+    ["group", name] => :group(parse_name(name))
+    ["role", name] => :role(parse_name(name))
+    ["member", user, "of", group] =>
+      :member(Member { user: parse_name(user), group: parse_name(group) })
+    ["grant", role, "on", resource, "to", group] => :grant(Grant {
+      role: parse_name(role),
+      resource: parse_resource(resource),
+      group: parse_name(group),
+    })
+    [keyword, ..] =>
+      fail Problem.wrong_form(form_of(keyword) else fail Problem.unknown_keyword(keyword))
+  }
+}
+
+table form_of(keyword: Str) -> Str? {
+  "user"   => "user NAME EMAIL [FULL NAME]"
+  "group"  => "group NAME"
+  "role"   => "role NAME"
+  "member" => "member USER of GROUP"
+  "grant"  => "grant ROLE on RESOURCE to GROUP"
+  else     => none
+}
+
+fn parse_name(word: Str) -> Name { Name.of(word) else fail Problem.bad_name(word) }
+
+fn parse_contact(email: Str, full_name: [Str]) -> Contact {
+  Contact {
+    email: Email.of(email) else fail Problem.bad_email(email),
+    full_name: full_name.join(" "),
+  }
+}
+
+fn parse_resource(word: Str) -> Resource {
+  if word.strip_prefix("group:") is some(name) { :group(parse_name(name)) } else { :outside(word) }
+}
+
+pub fn Mistake.describe(self) -> Text {
+  reason = match @problem {
+    :unprintable => "the line has a control character"
+    :unknown_keyword(word) => "expected user, group, role, member or grant, but found '{word}'"
+    :wrong_form(expected) => "expected '{expected}'"
+    :bad_name(word) => "'{word}' isn't a name, which is made of a-z, 0-9, '.', '_' and '-'"
+    :bad_email(word) => "'{word}' isn't an email address"
+    :repeated_user(name) => "user {name} is declared twice"
+    :undeclared(missing) => "{missing.describe()} isn't declared"
+  }
+
+  "line {@line_number}: {reason}"
+}
