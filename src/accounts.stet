@@ -61,3 +61,14 @@ pub fn Dependency.describe(self) -> Text {
     :role(name) => "role {name}"
   }
 }
+
+pub fn Contact.describe(self) -> Text {
+  if @full_name.is_empty() { "<{@email}>" } else { "{@full_name} <{@email}>" }
+}
+
+pub fn Resource.describe(self) -> Text {
+  match self {
+    :group(name) => "group:{name}"
+    :outside(name) => name
+  }
+}

@@ -1,0 +1,38 @@
+// What a directory holds, and the changes that it accepts.
+import ./accounts { Accounts, Contact, Grant, Member, Name }
+
+pub data Snapshot {
+  accounts: Accounts = Accounts {},
+  // The users who have been created, but don't have a password yet. This is how a rerun knows who
+  // is still owed a welcome.
+  awaiting_welcome: Set<Name> = Set(),
+}
+
+pub type Change =
+  | revoke(Grant)
+  | remove_member(Member)
+  | remove_group(Name)
+  | remove_role(Name)
+  | delete_user(Name)
+  | update_user(Name, Contact)
+  | create_user(Name, Contact)
+  | create_group(Name)
+  | create_role(Name)
+  | add_member(Member)
+  | grant(Grant)
+
+pub fn Change.describe(self) -> Text {
+  match self {
+    :revoke(grant) => "revoke {grant.role} on {grant.resource.describe()} from {grant.group}"
+    :remove_member(member) => "remove {member.user} from {member.group}"
+    :remove_group(name) => "remove group {name}"
+    :remove_role(name) => "remove role {name}"
+    :delete_user(name) => "delete user {name}"
+    :update_user(name, contact) => "update user {name} to {contact.describe()}"
+    :create_user(name, contact) => "create user {name} as {contact.describe()}"
+    :create_group(name) => "create group {name}"
+    :create_role(name) => "create role {name}"
+    :add_member(member) => "add {member.user} to {member.group}"
+    :grant(grant) => "grant {grant.role} on {grant.resource.describe()} to {grant.group}"
+  }
+}

@@ -1,0 +1,62 @@
+import ./accounts_file { parse }
+
+fn plan_text(current: Str, wanted: Str, awaiting_welcome: [Name] = []) -> List<Text> {
+  snapshot = Snapshot { accounts: parse(current), awaiting_welcome: Set.of(awaiting_welcome) }
+  plan(snapshot, parse(wanted)).map(step => step.describe())
+}
+
+test "a plan has every kind of step, in order" {
+  current = """
+    user ann ann@example.com Ann Lee
+    user bob bob@example.com
+    group ops
+    group staff
+    role admin
+    member ann of staff
+    member bob of ops
+    grant admin on db to ops
+    grant admin on group:ops to staff
+    """
+
+  wanted = """
+    grant editor on wiki to dev
+    member cy of dev
+    member ann of staff
+    role editor
+    group staff
+    group dev
+    user ann ann@example.com Ann Park
+    user cy cy@example.com
+    """
+
+  expect plan_text(current, wanted) == [
+    "revoke admin on db from ops",
+    "revoke admin on group:ops from staff",
+    "remove bob from ops",
+    "remove group ops",
+    "remove role admin",
+    "delete user bob",
+    "update user ann to Ann Park <ann@example.com>",
+    "create user cy as <cy@example.com>",
+    "create group dev",
+    "create role editor",
+    "add cy to dev",
+    "grant editor on wiki to dev",
+    "mail cy a temporary password at cy@example.com",
+  ]
+
+  expect plan_text(wanted, wanted).is_empty()
+}
+
+expect plan_text("", "").is_empty()
+expect plan_text("group a\ngroup b", "group b\ngroup a").is_empty()
+expect plan_text("group a", "role a") == ["remove group a", "create role a"]
+
+test "a welcome that's still owed goes to the address that the file has now" {
+  expect plan_text("user ann typo@example.com", "user ann ann@example.com", ["ann"])
+    == ["update user ann to <ann@example.com>", "mail ann a temporary password at ann@example.com"]
+}
+
+test "a user who leaves before being welcomed gets no mail" {
+  expect plan_text("user ann ann@example.com", "", ["ann"]) == ["delete user ann"]
+}
