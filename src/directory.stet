@@ -1,5 +1,10 @@
 // What a directory holds, and the changes that it accepts.
-import ./accounts { Accounts, Contact, Grant, Member, Name }
+import ./accounts { Accounts, Contact, Dependency, Grant, Member, Name }
+
+// After `unavailable`, the change may or may not have been made.
+pub port Directory {
+  apply(change: Change) keeps within 1m -> done | refused(Refusal) | unavailable(reason: Text)
+}
 
 pub data Snapshot {
   accounts: Accounts = Accounts {},
@@ -20,6 +25,9 @@ pub type Change =
   | create_role(Name)
   | add_member(Member)
   | grant(Grant)
+  | set_password(Name, hash: Text)
+
+pub type Refusal = already_there | not_there | missing(Dependency) | in_use
 
 pub fn Change.describe(self) -> Text {
   match self {
@@ -34,5 +42,15 @@ pub fn Change.describe(self) -> Text {
     :create_role(name) => "create role {name}"
     :add_member(member) => "add {member.user} to {member.group}"
     :grant(grant) => "grant {grant.role} on {grant.resource.describe()} to {grant.group}"
+    :set_password(name, _) => "set the password of {name}"
+  }
+}
+
+pub fn Refusal.describe(self) -> Text {
+  match self {
+    :already_there => "it's already there"
+    :not_there => "it isn't there"
+    :missing(dependency) => "{dependency.describe()} doesn't exist"
+    :in_use => "a grant or a membership still depends on it"
   }
 }

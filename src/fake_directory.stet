@@ -1,0 +1,91 @@
+// A directory in memory. Like a real one, it refuses a change that comes out of order.
+import ./accounts { Dependency, Name }
+import ./directory { Change, Directory, Refusal, Snapshot }
+
+pub type FakeDirectory {
+  pub readonly snapshot: Snapshot,
+  pub readonly password_hashes: Map<Name, Text>,
+  // How many grants and memberships need each user, group and role, so that a removal doesn't have
+  // to search them all.
+  dependents: Map<Dependency, Int>,
+}
+
+pub fn FakeDirectory.new() -> FakeDirectory {
+  FakeDirectory { snapshot: Snapshot {}, password_hashes: Map(), dependents: Map() }
+}
+
+pub FakeDirectory is Directory {
+  fn apply(edit self, change: Change) -> Directory.apply {
+    @make(change) catch refusal { return :refused(refusal) }
+    :done
+  }
+}
+
+// Makes the change, or fails with a Refusal and changes nothing.
+pub fn FakeDirectory.make(edit self, change: Change) {
+  match change {
+    :revoke(grant) => {
+      if not @snapshot.accounts.grants.swap_remove(grant) { fail Refusal.not_there }
+      @count_dependent(grant.dependencies(), -1)
+    }
+    :remove_member(member) => {
+      if not @snapshot.accounts.members.swap_remove(member) { fail Refusal.not_there }
+      @count_dependent(member.dependencies(), -1)
+    }
+    :remove_group(name) => {
+      @check_removable(:group(name))
+      @snapshot.accounts.groups.swap_remove(name)
+    }
+    :remove_role(name) => {
+      @check_removable(:role(name))
+      @snapshot.accounts.roles.swap_remove(name)
+    }
+    :delete_user(name) => {
+      @check_removable(:user(name))
+      _ = @snapshot.accounts.users.swap_remove(name)
+      _ = @password_hashes.swap_remove(name)
+      @snapshot.awaiting_welcome.swap_remove(name)
+    }
+    :update_user(name, contact) => {
+      @check_present([:user(name)])
+      @snapshot.accounts.users[name] = contact
+    }
+    :create_user(name, contact) => {
+      if @snapshot.accounts.users.has(name) { fail Refusal.already_there }
+      @snapshot.accounts.users[name] = contact
+      @snapshot.awaiting_welcome.add(name)
+    }
+    :create_group(name) => if not @snapshot.accounts.groups.add(name) { fail Refusal.already_there }
+    :create_role(name) => if not @snapshot.accounts.roles.add(name) { fail Refusal.already_there }
+    :add_member(member) => {
+      @check_present(member.dependencies())
+      if not @snapshot.accounts.members.add(member) { fail Refusal.already_there }
+      @count_dependent(member.dependencies(), 1)
+    }
+    :grant(grant) => {
+      @check_present(grant.dependencies())
+      if not @snapshot.accounts.grants.add(grant) { fail Refusal.already_there }
+      @count_dependent(grant.dependencies(), 1)
+    }
+    :set_password(name, hash) => {
+      @check_present([:user(name)])
+      @password_hashes[name] = hash
+      @snapshot.awaiting_welcome.swap_remove(name)
+    }
+  }
+}
+
+fn FakeDirectory.check_present(self, dependencies: [Dependency]) {
+  if @snapshot.accounts.first_missing(dependencies) is some(missing) {
+    fail Refusal.missing(missing)
+  }
+}
+
+fn FakeDirectory.check_removable(self, dependency: Dependency) {
+  if not @snapshot.accounts.has(dependency) { fail Refusal.not_there }
+  if @dependents.get(dependency) is some(count) and count > 0 { fail Refusal.in_use }
+}
+
+fn FakeDirectory.count_dependent(edit self, dependencies: [Dependency], difference: Int) {
+  for dependency in dependencies { @dependents.get_or_insert(dependency, 0) += difference }
+}

@@ -1,0 +1,74 @@
+import ./accounts { Contact, Grant, Member }
+
+const contact = Contact { email: "ann@example.com", full_name: "Ann" }
+const member = Member { user: "ann", group: "ops" }
+const grant = Grant { role: "admin", resource: :group("dev"), group: "ops" }
+
+const basics: List<Change> = [
+  :create_user("ann", contact),
+  :create_group("ops"),
+  :create_group("dev"),
+  :create_role("admin"),
+]
+
+fn directory_after(changes: [Change]) -> FakeDirectory {
+  var fake = FakeDirectory.new()
+  for change in changes { fake.make(change) }
+  fake
+}
+
+fn expect_refusal(earlier: [Change], change: Change, expected: Refusal) {
+  var fake = directory_after(earlier)
+  answer = with Directory = edit fake { Directory.apply(change) }
+  expect answer == :refused(expected)
+  expect fake == directory_after(earlier)
+}
+
+test "nothing is removed while a grant or a membership depends on it" {
+  expect_refusal(basics + [:add_member(member)], :delete_user("ann"), :in_use)
+  expect_refusal(basics + [:add_member(member)], :remove_group("ops"), :in_use)
+  expect_refusal(basics + [:grant(grant)], :remove_group("ops"), :in_use)
+  expect_refusal(basics + [:grant(grant)], :remove_group("dev"), :in_use)
+  expect_refusal(basics + [:grant(grant)], :remove_role("admin"), :in_use)
+  expect_refusal(
+    basics + [:grant(grant), :add_member(member), :revoke(grant)],
+    :remove_group("ops"),
+    :in_use,
+  )
+}
+
+test "nothing is added before what it depends on" {
+  expect_refusal(basics[1..], :add_member(member), :missing(:user("ann")))
+  expect_refusal(basics[..1], :add_member(member), :missing(:group("ops")))
+  expect_refusal(basics[..3], :grant(grant), :missing(:role("admin")))
+  expect_refusal(basics + [:remove_group("dev")], :grant(grant), :missing(:group("dev")))
+  expect_refusal([], :update_user("ann", contact), :missing(:user("ann")))
+  expect_refusal([], :set_password("ann", "hash"), :missing(:user("ann")))
+}
+
+test "nothing is added or removed twice" {
+  additions = basics + [:add_member(member), :grant(grant)]
+  for addition in additions { expect_refusal(additions, addition, :already_there) }
+
+  removals: List<Change> = [
+    :revoke(grant),
+    :remove_member(member),
+    :remove_group("ops"),
+    :remove_group("dev"),
+    :remove_role("admin"),
+    :delete_user("ann"),
+  ]
+
+  expect directory_after(additions + removals).snapshot == Snapshot {}
+  for removal in removals { expect_refusal(additions + removals, removal, :not_there) }
+}
+
+test "a new user awaits a welcome, and doesn't inherit a namesake's password" {
+  var fake = directory_after(basics + [:set_password("ann", "hash")])
+  expect fake.snapshot.awaiting_welcome.is_empty()
+
+  fake.make(:delete_user("ann"))
+  fake.make(:create_user("ann", contact))
+  expect fake.snapshot.awaiting_welcome.has("ann")
+  expect fake.password_hashes.is_empty()
+}
