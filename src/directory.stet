@@ -1,4 +1,5 @@
 // What a directory holds, and the changes that it accepts.
+import json { Json }
 import ./accounts { Accounts, Contact, Dependency, Grant, Member, Name }
 
 // After `unavailable`, the change may or may not have been made.
@@ -26,6 +27,8 @@ pub type Change =
   | add_member(Member)
   | grant(Grant)
   | set_password(Name, hash: Text)
+
+pub Change is Json { is_saved = true }
 
 pub type Refusal = already_there | not_there | missing(Dependency) | in_use
 
