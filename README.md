@@ -1,6 +1,6 @@
 # provision
 
-Makes a directory's users, groups and roles match a text file. So far it only checks the file.
+Makes a directory's users, groups and roles match a text file. So far it only prints the plan.
 
 ## The accounts file
     user NAME EMAIL [FULL NAME]

@@ -7,6 +7,10 @@ import ./fake_directory { FakeDirectory }
 
 pub data Damaged { line_number: Int }
 
+pub Damaged is Shown {
+  fn text(self) -> LogLine { "line {@line_number} of journal.jsonl is damaged" }
+}
+
 // The directory in a folder, open for changes. Other runs wait until it's dropped.
 pub type Journal { fake: FakeDirectory, file: io.Appender, lock: io.Lock }
 

@@ -19,9 +19,10 @@ expect_text() {
 }
 
 printf 'group ops\n' > accounts
-expect_exit 0 "$PROGRAM" accounts
+expect_exit 0 "$PROGRAM" accounts --directory ldap
+expect_text out '1. create group ops'
 
-expect_exit 2 "$PROGRAM" missing
+expect_exit 2 "$PROGRAM" missing --directory ldap
 expect_text err 'no such file or folder'
 
 expect_exit 0 "$PROGRAM" --help
