@@ -1,0 +1,58 @@
+// Carries out a plan's steps against the directory and the mail sender.
+import smtp
+import ./accounts { Contact, Name }
+import ./directory { Change, Directory }
+import ./mail_out
+import ./planner { Step }
+
+// The step at `index` failed. All of those before it ran, and none after it was tried.
+pub data Stopped { index: Size, reason: Text }
+
+// Calls `on_done` with each step's index as soon as the step has run. Returns none if they all did.
+pub fn run<E>(steps: [Step], sender: smtp.Address, on_done: fn(Size) fails E) -> Stopped? {
+  for index, step in steps {
+    run_step(step, sender) catch failure { return Stopped { index, reason: failure.reason } }
+    on_done(index)
+  }
+
+  none
+}
+
+data StepFailure { reason: Text }
+
+fn step_failure(reason: Str) -> StepFailure { StepFailure { reason } }
+
+fn run_step(step: Step, sender: smtp.Address) {
+  match step {
+    :change(change) => change_directory(change)
+    :welcome(user, contact) => welcome(user, contact, sender)
+  }
+}
+
+fn change_directory(change: Change) {
+  match Directory.apply(change) {
+    :done => {}
+    :refused(refusal) => fail step_failure("the directory refused: {refusal.describe()}")
+    :unavailable(reason) => fail step_failure("the directory may not have the change: {reason}")
+    :timed_out | :canceled | :malformed | :cut_short(_) =>
+      fail step_failure("the directory may not have the change: it didn't answer")
+  }
+}
+
+// The message goes first. So a password only starts to work once it has been mailed, and a rerun
+// never resets one that someone has signed in with.
+fn welcome(user: Name, contact: Contact, sender: smtp.Address) {
+  password = mail_out.generate_password()
+  hash = copy password.hash
+  match mail_out.send_welcome(sender, user, contact, take password) {
+    :sent => {}
+    :not_sent(reason) => fail step_failure("the message wasn't sent: {reason}")
+    :unsure(reason) => fail step_failure("the message may not have been sent: {reason}")
+    :timed_out | :canceled | :malformed | :cut_short(_) =>
+      fail step_failure("the message may not have been sent: there was no answer")
+  }
+
+  change_directory(:set_password(user, hash)) catch failure {
+    fail step_failure("the message was sent, but {failure.reason}")
+  }
+}
