@@ -130,3 +130,98 @@ test "each new user is mailed their password once, and nobody else is" (from: [F
     }
   }
 }
+
+// A `lost_reply` is a change that the directory makes, though it doesn't answer in time.
+type Fault = refusal | outage | lost_reply | mail_refused | mail_unsure
+
+// Makes this step fail. A fault in the mail can only hit a welcome.
+fn arm(fault: Fault, step: Step) {
+  match (fault, step) {
+    (:mail_refused, :welcome(_, _)) => Mailer.send.answer_next(:not_sent("refused"))
+    (:mail_unsure, :welcome(_, _)) => Mailer.send.answer_next(:timed_out)
+    (:refusal, _) => Directory.apply.answer_next(:refused(:in_use))
+    (:lost_reply, _) => Directory.apply.answer_next(:timed_out)
+    else => Directory.apply.answer_next(:unavailable("down"))
+  }
+}
+
+// Who holds which role on what, through any group.
+fn access_in(state: Accounts) -> Set<(Name, Name, accounts.Resource)> {
+  var access = Set<(Name, Name, accounts.Resource)>()
+  for member in state.members {
+    for grant in state.grants {
+      if grant.group == member.group { access.add((member.user, grant.role, grant.resource)) }
+    }
+  }
+
+  access
+}
+
+test "a run stops at its first failure, and a rerun does only the rest" (
+  from: [Fact],
+  to: [Fact],
+  position: u8,
+  fault: Fault,
+) {
+  current = accounts_of(from)
+  wanted = accounts_of(to)
+  for setup in changes_to_build(current) { Directory.make(setup) }
+
+  steps = plan_for(wanted)
+  if steps.is_empty() { return }
+  failing = Int(position) % steps.size
+  if failing == 0 { arm(fault, steps[0]) }
+
+  var reported = List<Int>()
+  stopped = run(steps, it_desk(), index => {
+    reported.push(index)
+    if index + 1 == failing { arm(fault, steps[failing]) }
+  }) else panic("the run should have stopped")
+
+  expect stopped.index == failing and reported == List.filled_by(failing, index => index)
+  expect access_in(current).union(access_in(wanted)).has_all(access_in(Directory.snapshot.accounts))
+
+  if fault is :lost_reply { Directory.make(Directory.apply.calls[failing].args.change) }
+  rest = steps[if fault is :lost_reply { failing + 1 } else { failing }..]
+  expect plan_for(wanted).size == rest.size and plan_for(wanted).all(step => rest.has(step))
+
+  expect reconcile(wanted) is none
+  expect Directory.snapshot.accounts == wanted and plan_for(wanted).is_empty()
+
+  // No password was sent twice or shown, and each person's newest message has the one that works.
+  messages = Mailer.send.calls.map(call => call.args.message.text)
+  passwords = messages.map(message => password_in(message))
+  expect Set.of(passwords).size == passwords.size
+  expect not passwords.any(password => stopped.reason.contains(password))
+  for user, _ in wanted.users {
+    if current.users.has(user) { continue }
+    newest =
+      messages.last_where(message => message.contains("name: {user}\n")) else panic("no mail")
+    expect Directory.password_hashes[user] == hash_of(password_in(newest))
+  }
+}
+
+test "a member who is leaving a group never gets its new grant" {
+  start = "user bob bob@example.com\ngroup ops\nrole admin\n"
+  for setup in changes_to_build(parse(start + "member bob of ops")) { Directory.make(setup) }
+
+  expect reconcile(parse(start + "grant admin on db to ops")) is none
+  expect before Directory.apply(change) {
+    if change is :grant(_) {
+      Directory.apply(:remove_member(accounts.Member { user: "bob", group: "ops" })) returned :done
+    }
+  }
+}
+
+test "a failed welcome says how far it got, and sets no password that wasn't mailed" {
+  steps: List<Step> = [:welcome("ann", Contact { email: "ann@example.com", full_name: "" })]
+
+  Mailer.send.answer_next(:not_sent("full"))
+  expect run(steps, it_desk(), _ => {})?.reason == "the message wasn't sent: full"
+  Mailer.send.answer_next(:unsure("cut off"))
+  expect run(steps, it_desk(), _ => {})?.reason == "the message may not have been sent: cut off"
+  expect Directory.apply never called
+
+  expect run(steps, it_desk(), _ => {})?.reason
+    == "the message was sent, but the directory refused: user ann doesn't exist"
+}
