@@ -1,6 +1,6 @@
 # provision
 
-Makes a directory's users, groups and roles match a text file. So far it only prints the plan.
+Makes a directory's users, groups and roles match a text file.
 
 ## The accounts file
     user NAME EMAIL [FULL NAME]

@@ -3,4 +3,8 @@ stet 55 sha384:26ddffcae810c9e652173bd82c143449b901fbec22662ef3d37be99e9c436ea6b
 // All that this program may access. If its code needs more, stet check says what to add.
 limits src/main.stet
   may read $1
-  may edit $--directory
+  may edit $--directory, $--outbox
+
+  // Only the mail-out step hands a message to the mail sender, and only main prints.
+  only src/mail_out may use src/mail_out.Mailer.send
+  only src/main may use Stdout, Stderr

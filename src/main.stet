@@ -1,20 +1,34 @@
 // The `provision` command. README.md says how it's used.
 import cli
 import io
+import smtp
 import system
 import ./accounts { Accounts }
 import ./accounts_file
-import ./directory { Snapshot }
+import ./directory { Directory, Snapshot }
 import ./journal
+import ./mail_out { Mailer }
+import ./outbox { Outbox }
 import ./planner { Step }
+import ./runner
 
-// Prints the steps that make a directory match FILE, which lists the wanted accounts.
+// Makes a directory match FILE, which lists the wanted accounts. It prints a plan, and asks before
+// carrying it out.
 data Options {
   file: cli.File,
   directory: cli.File,  // where the directory is kept
+  dry_run: Bool,        // only print the plan
+  yes: Bool,            // carry out the plan without asking
+  from: Text?,          // the sender of welcome messages, needed unless it's a dry run
+  outbox: cli.File?,    // write welcome messages to this folder
 }
 
-Options is cli.Cli { file as "FILE", directory as "--directory FOLDER" }
+Options is cli.Cli {
+  file as "FILE"
+  directory as "--directory FOLDER"
+  from as "--from ADDRESS"
+  outbox as "--outbox FOLDER"
+}
 
 // Ends the command early, with a message for the administrator.
 data Stop { exit_code: u8, message: Text }
@@ -39,6 +53,17 @@ fn reconcile(options: Options) {
   }
 
   print_plan(steps)
+  if options.dry_run { return print("This was a dry run, so nothing was changed.") }
+
+  sender = read_sender(options)
+  mailer = choose_mailer(options)
+  if not options.yes and not confirm() {
+    fail Stop { exit_code: 4, message: "the plan wasn't confirmed, so nothing was changed" }
+  }
+
+  with Directory = open_unchanged(options.directory.path(), current), Mailer = mailer {
+    carry_out(steps, sender)
+  }
 }
 
 fn read_wanted(file: Path) -> Accounts {
@@ -55,11 +80,58 @@ fn read_current(folder: Path) -> Snapshot {
   Snapshot {}
 }
 
-fn print_plan(steps: [Step]) {
-  print("Plan: {steps.size.with_noun("step", "steps")}")
-  for index, step in steps { print("  {index + 1}. {step.describe()}") }
+fn read_sender(options: Options) -> smtp.Address {
+  from = options.from else fail cannot_start("--from is needed, except in a dry run")
+  smtp.Address.parse_international(from) else fail cannot_start("--from isn't an email address")
 }
 
+fn choose_mailer(options: Options) -> Outbox {
+  folder = options.outbox else fail cannot_start("--outbox is needed, except in a dry run")
+  Outbox { folder: folder.path() }
+}
+
+fn confirm() -> Bool {
+  print("Type yes to carry out this plan.")
+  answer = io.read_stdin_line(1024) catch e { fail cannot_start("can't read the answer: {e}") }
+  answer is some(line) and line.trim().equals_no_case_ascii("yes")
+}
+
+// The directory isn't locked while the administrator reads the plan, so another run may have
+// changed it. The plan that they confirmed would then be the wrong one.
+fn open_unchanged(folder: Path, planned_from: Snapshot) -> journal.Journal {
+  opened = journal.open(folder) catch e { fail cannot_start("can't open the directory: {e}") }
+  if not opened.holds(planned_from) {
+    fail cannot_start("the directory has changed since the plan was made, so run this again")
+  }
+
+  opened
+}
+
+fn carry_out(steps: [Step], sender: smtp.Address) {
+  outcome = runner.run(steps, sender, index => {
+    print("Done: {numbered(steps, index)}") catch stop {
+      fail Stop { ..stop, message: "{stop.message}. The last step that ran was {index + 1}." }
+    }
+  })
+
+  stopped = outcome else return print("The directory now matches the file.")
+  print("Failed: {numbered(steps, stopped.index)}")
+  for index in stopped.index + 1..steps.size { print("Not run: {numbered(steps, index)}") }
+
+  fail Stop {
+    exit_code: 1,
+    message: "step {stopped.index + 1} failed: {stopped.reason}. Run this again to do the rest.",
+  }
+}
+
+fn print_plan(steps: [Step]) {
+  print("Plan: {steps.size.with_noun("step", "steps")}")
+  for index in 0..steps.size { print("  {numbered(steps, index)}") }
+}
+
+fn numbered(steps: [Step], index: Int) -> Text { "{index + 1}. {steps[index].describe()}" }
+
+// Each line is written at once, so that the report is up to date if the run is killed.
 fn print(line: Str) {
   io.write_stdout("{line}\n") catch e {
     fail Stop { exit_code: 3, message: "stopped, because output was lost: {e}" }

@@ -1,7 +1,12 @@
 // These tests run the real main on a simulated machine.
-import server/scenarios { CommandResult, run_command, write_file }
+import server/scenarios {
+  CommandResult, becomes_true, count_files_containing, read_file, remove_file, run_command,
+  start_command, write_file,
+}
 
-const command = "accounts --directory ldap"
+const command = "accounts --directory ldap --from it@example.com --outbox outbox"
+const ann_in_ops = "user ann ann@example.com Ann Lee\ngroup ops\nmember ann of ops\n"
+const nothing_to_do = "Nothing to do: the directory matches the file.\n"
 
 fn with_machine(scene: fn()) { scenarios.run(main, autostart: false, scene) }
 
@@ -27,22 +32,130 @@ test "a damaged directory isn't taken for an empty one" with scenarios {
   })
 }
 
-test "the plan is the difference between the directory and the file" with scenarios {
+test "a dry run prints the plan, and touches nothing" with scenarios {
   with_machine(() => {
     write_file("accounts", "group ops\n")
-    expect run_command(command).stdout == """
+    expect run_command("accounts --directory ldap --dry-run").stdout == """
       There's no directory in that folder yet, so this starts from an empty one.
       Plan: 1 step
         1. create group ops
+      This was a dry run, so nothing was changed.
 
       """
+    expect read_file("ldap/journal.jsonl") is none
 
-    write_file("ldap/journal.jsonl", `{"create_group":"dev"}` + "\n")
-    expect run_command(command)
-      == CommandResult { stdout: "Plan: 2 steps\n  1. remove group dev\n  2. create group ops\n" }
+    journal_text = `{"create_group":"dev"}` + "\n"
+    write_file("ldap/journal.jsonl", journal_text)
+    write_file("accounts", "user ann ann@example.com\n")
+    expect run_command("{command} --dry-run --yes") == CommandResult {
+      stdout: """
+        Plan: 3 steps
+          1. remove group dev
+          2. create user ann as <ann@example.com>
+          3. mail ann a temporary password at ann@example.com
+        This was a dry run, so nothing was changed.
+
+        """,
+    }
+
+    expect read_file("ldap/journal.jsonl") == journal_text
+    expect count_files_containing("Temporary password") == 0
 
     write_file("accounts", "group dev\n")
-    expect run_command(command)
-      == CommandResult { stdout: "Nothing to do: the directory matches the file.\n" }
+    expect run_command(command) == CommandResult { stdout: nothing_to_do }
+  })
+}
+
+test "a confirmed plan is carried out, and then there's nothing to do" with scenarios {
+  with_machine(() => {
+    write_file("accounts", ann_in_ops)
+    expect run_command(command, input: "yes\n") == CommandResult {
+      stdout: """
+        There's no directory in that folder yet, so this starts from an empty one.
+        Plan: 4 steps
+          1. create user ann as Ann Lee <ann@example.com>
+          2. create group ops
+          3. add ann to ops
+          4. mail ann a temporary password at ann@example.com
+        Type yes to carry out this plan.
+        Done: 1. create user ann as Ann Lee <ann@example.com>
+        Done: 2. create group ops
+        Done: 3. add ann to ops
+        Done: 4. mail ann a temporary password at ann@example.com
+        The directory now matches the file.
+
+        """,
+    }
+
+    expect run_command(command) == CommandResult { stdout: nothing_to_do }
+    expect count_files_containing("Temporary password") == 1
+  })
+}
+
+test "any answer but yes changes nothing" with scenarios {
+  answer = each("", "\n", "no\n", "yes please\n")
+  with_machine(() => {
+    write_file("accounts", ann_in_ops)
+    result = run_command(command, input: answer)
+    expect result.exit_code == 4
+    expect result.stderr == "provision: the plan wasn't confirmed, so nothing was changed\n"
+    expect read_file("ldap/journal.jsonl") is none
+    expect count_files_containing("Temporary password") == 0
+  })
+}
+
+test "a missing or bad sender is refused before any step runs" with scenarios {
+  with_machine(() => {
+    write_file("accounts", ann_in_ops)
+    start = "accounts --directory ldap --outbox outbox --yes"
+    expect run_command(start).stderr == "provision: --from is needed, except in a dry run\n"
+    expect run_command("{start} --from it").stderr == "provision: --from isn't an email address\n"
+    expect read_file("ldap/journal.jsonl") is none
+  })
+}
+
+test "a failure reports every step, and the rerun picks up there" with scenarios {
+  with_machine(() => {
+    write_file("accounts", "user ann ann@example.com\nuser bob bob@example.com\n")
+    write_file("outbox", "This file is in the folder's way.")
+    failed = run_command("{command} --yes")
+    expect failed.exit_code == 1
+    expect failed.stdout.ends_with("""
+      Done: 1. create user ann as <ann@example.com>
+      Done: 2. create user bob as <bob@example.com>
+      Failed: 3. mail ann a temporary password at ann@example.com
+      Not run: 4. mail bob a temporary password at bob@example.com
+
+      """)
+    expect failed.stderr.starts_with("provision: step 3 failed: the message wasn't sent: ")
+
+    remove_file("outbox")
+    expect run_command("{command} --yes") == CommandResult {
+      stdout: """
+        Plan: 2 steps
+          1. mail ann a temporary password at ann@example.com
+          2. mail bob a temporary password at bob@example.com
+        Done: 1. mail ann a temporary password at ann@example.com
+        Done: 2. mail bob a temporary password at bob@example.com
+        The directory now matches the file.
+
+        """,
+    }
+
+    expect count_files_containing("Temporary password") == 2
+  })
+}
+
+test "a plan that has gone stale at the prompt isn't carried out" with scenarios {
+  with_machine(() => {
+    write_file("accounts", ann_in_ops)
+    waiting = start_command(command)
+    expect becomes_true(1s, () => waiting.stdout().contains("Type yes"))
+    expect run_command("{command} --yes").exit_code == 0
+
+    waiting.type_text("yes\n")
+    expect waiting.wait_for_exit(1m) == 2
+    expect waiting.stderr().contains("the directory has changed since the plan was made")
+    expect count_files_containing("Temporary password") == 1
   })
 }

@@ -19,7 +19,7 @@ expect_text() {
 }
 
 printf 'group ops\n' > accounts
-expect_exit 0 "$PROGRAM" accounts --directory ldap
+expect_exit 0 "$PROGRAM" accounts --directory ldap --dry-run
 expect_text out '1. create group ops'
 
 expect_exit 2 "$PROGRAM" missing --directory ldap
