@@ -4,6 +4,7 @@ stet 55 sha384:26ddffcae810c9e652173bd82c143449b901fbec22662ef3d37be99e9c436ea6b
 limits src/main.stet
   may read $1
   may edit $--directory, $--outbox
+  may connect to $SMTP
 
   // Only the mail-out step hands a message to the mail sender, and only main prints.
   only src/mail_out may use src/mail_out.Mailer.send

@@ -5,10 +5,10 @@ import smtp
 import system
 import ./accounts { Accounts }
 import ./accounts_file
+import ./delivery { Delivery }
 import ./directory { Directory, Snapshot }
 import ./journal
 import ./mail_out { Mailer }
-import ./outbox { Outbox }
 import ./planner { Step }
 import ./runner
 
@@ -20,7 +20,7 @@ data Options {
   dry_run: Bool,        // only print the plan
   yes: Bool,            // carry out the plan without asking
   from: Text?,          // the sender of welcome messages, needed unless it's a dry run
-  outbox: cli.File?,    // write welcome messages to this folder
+  outbox: cli.File?,    // write welcome messages to this folder, and not to the relay in $SMTP
 }
 
 Options is cli.Cli {
@@ -85,9 +85,9 @@ fn read_sender(options: Options) -> smtp.Address {
   smtp.Address.parse_international(from) else fail cannot_start("--from isn't an email address")
 }
 
-fn choose_mailer(options: Options) -> Outbox {
-  folder = options.outbox else fail cannot_start("--outbox is needed, except in a dry run")
-  Outbox { folder: folder.path() }
+fn choose_mailer(options: Options) -> Delivery {
+  if options.outbox is some(folder) { return :outbox(folder.path()) }
+  delivery.relay_from_settings() catch e { fail cannot_start("{e}") }
 }
 
 fn confirm() -> Bool {

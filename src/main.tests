@@ -1,8 +1,9 @@
 // These tests run the real main on a simulated machine.
 import server/scenarios {
   CommandResult, becomes_true, count_files_containing, read_file, remove_file, run_command,
-  start_command, write_file,
+  start_command, write_file, checkpoint, mail_relay_address, set_peer,
 }
+import ./fakes { hash_of, password_in }
 
 const command = "accounts --directory ldap --from it@example.com --outbox outbox"
 const ann_in_ops = "user ann ann@example.com Ann Lee\ngroup ops\nmember ann of ops\n"
@@ -157,5 +158,48 @@ test "a plan that has gone stale at the prompt isn't carried out" with scenarios
     expect waiting.wait_for_exit(1m) == 2
     expect waiting.stderr().contains("the directory has changed since the plan was made")
     expect count_files_containing("Temporary password") == 1
+  })
+}
+
+const relay_command = "accounts --directory ldap --from it@example.com --yes"
+
+fn with_relay(scene: fn()) {
+  settings: [Str] = ["SMTP={mail_relay_address("smtp")}"]
+  scenarios.run(main, autostart: false, settings: settings, scene)
+}
+
+test "the password reaches its user through the relay, and nowhere else" with scenarios {
+  with_relay(() => {
+    write_file("accounts", ann_in_ops)
+    set_peer("smtp", :down)
+    failed = run_command(relay_command)
+    expect failed.exit_code == 1
+    expect failed.stderr.contains("step 4 failed: the message wasn't sent: can't connect")
+
+    set_peer("smtp", :ok)
+    since = checkpoint()
+    result = run_command(relay_command)
+    expect result.exit_code == 0
+
+    [message] = since.outgoing_calls("MAIL ann@example.com") else panic("expected one message")
+    password = password_in(message.body)
+    expect since.places_reached(password) == [:mail("ann@example.com")]
+    expect not result.stdout.contains(password) and result.stderr == ""
+    expect count_files_containing(password) == 0 and count_files_containing(hash_of(password)) == 1
+  })
+}
+
+table BadRelay | settings: [Str] | message: Str {
+  unset        | []              | "set SMTP to a relay's HOST:PORT, or use --outbox"
+  log          | ["SMTP=log"]    | "SMTP=log would put passwords in the log"
+}
+
+test "a relay that's missing or would log passwords is refused before any step" with scenarios {
+  relay = each(BadRelay.all)
+  scenarios.run(main, autostart: false, settings: relay.settings, () => {
+    write_file("accounts", ann_in_ops)
+    result = run_command(relay_command)
+    expect result.exit_code == 2 and result.stderr == "provision: {relay.message}\n"
+    expect read_file("ldap/journal.jsonl") is none
   })
 }

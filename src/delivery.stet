@@ -1,0 +1,63 @@
+// The two mail senders that the command can use.
+import error
+import io
+import settings
+import smtp
+import uuid
+import server/mail
+import ./mail_out { Mailer }
+
+pub type Delivery = outbox(folder: Path) | relay(mail.Relay)
+
+pub Delivery is Mailer {
+  fn send(self, message: smtp.Mail) -> Mailer.send {
+    match self {
+      :outbox(folder) => save_in_outbox(folder, message)
+      :relay(relay) => send_to_relay(relay, message)
+    }
+  }
+}
+
+// Leaves the message in a file that only its owner can read.
+fn save_in_outbox(folder: Path, message: smtp.Mail) -> Mailer.send {
+  now = Clock.now()
+  id = "{uuid.v4(Random.bytes(16))}"
+  var text = ""
+  message.write(now, id, edit text) catch e { return :not_sent("{e}") }
+  io.make_private_folders(folder) catch e { return :not_sent("{e}") }
+
+  // The names sort by time, so that someone's newest message is easy to find.
+  name = "{now.ms()}-{id}.eml"
+  io.save_private("{folder}/{name}", text) catch e { return :unsure("{e}") }
+  :sent
+}
+
+// TLS is required, except for a relay on this machine that needs no login.
+pub fn relay_from_settings() -> Delivery {
+  address =
+    Env.get("SMTP") else fail error.other("set SMTP to a relay's HOST:PORT, or use --outbox")
+
+  // The library takes this to mean that each message should be printed to the log.
+  if address == "log" { fail error.other("SMTP=log would put passwords in the log") }
+
+  if settings.has("SMTP_LOGIN") {
+    return :relay(mail.relay("SMTP").with_login_from_env("SMTP_LOGIN"))
+  }
+
+  :relay(mail.relay_plain("SMTP") catch _ { mail.relay("SMTP") })
+}
+
+fn send_to_relay(relay: mail.Relay, message: smtp.Mail) -> Mailer.send {
+  match mail.send(relay, message, mail.Options {}) {
+    :accepted(_) => :sent
+    :rejected(receipt) | :retry(receipt) => :not_sent(describe(receipt))
+    :outcome_unknown(receipt) | :partly_accepted(receipt) => :unsure(describe(receipt))
+  }
+}
+
+// This leaves out the words of the relay's reply, since they may quote the message.
+fn describe(receipt: mail.Receipt) -> Text {
+  if receipt.connect_error is some(reason) { return "can't connect to the relay: {reason}" }
+  answer = if receipt.code == 0 { "no usable answer" } else { "code {receipt.code}" }
+  "the relay gave {answer} at the stage '{receipt.stage.name}'"
+}
