@@ -1,7 +1,8 @@
 // These tests run the real main on a simulated machine.
+import tasks
 import server/scenarios {
   CommandResult, becomes_true, count_files_containing, read_file, remove_file, run_command,
-  start_command, write_file, checkpoint, mail_relay_address, set_peer,
+  start_command, write_file, checkpoint, power_loss, mail_relay_address, set_peer,
 }
 import ./fakes { hash_of, password_in }
 
@@ -200,6 +201,88 @@ test "a relay that's missing or would log passwords is refused before any step" 
     write_file("accounts", ann_in_ops)
     result = run_command(relay_command)
     expect result.exit_code == 2 and result.stderr == "provision: {relay.message}\n"
+    expect read_file("ldap/journal.jsonl") is none
+  })
+}
+
+const old_accounts = """
+  user ann ann@example.com
+  group ops
+  role admin
+  member ann of ops
+  grant admin on db to ops
+  """
+
+const new_accounts = """
+  user ann ann@example.com
+  user bob bob@example.com
+  group dev
+  member bob of dev
+  """
+
+// Fills the directory with the old accounts, and leaves the new ones in the file.
+fn prepare_reorganization() {
+  write_file("accounts", old_accounts)
+  expect run_command(relay_command).exit_code == 0
+  write_file("accounts", new_accounts)
+}
+
+// The steps that the output lists on lines that start with `label`, without their numbers.
+fn steps_in(output: Str, label: Str) -> List<Text> {
+  output.lines().filter_map(line => {
+    (_, step) = (try line.strip_prefix(label)).cut_text(". ")
+    copy try step
+  })
+}
+
+test "whatever fails, a rerun finishes the job and repeats no step that ran" with scenarios {
+  with_relay(() => {
+    prepare_reorganization()
+    since = checkpoint()
+    first = simulate(() => run_command(relay_command))
+    power_loss()
+    second = run_command(relay_command)
+    expect second.exit_code == 0
+    expect run_command(relay_command) == CommandResult { stdout: nothing_to_do }
+
+    repeated = steps_in(second.stdout, "Done: ")
+    expect not steps_in(first.stdout, "Done: ").any(step => repeated.has(step))
+    expect steps_in(first.stdout, "Not run: ").all(step => repeated.has(step))
+
+    expect since.outgoing_calls("MAIL ann@example.com").is_empty()
+    passwords = since.outgoing_calls("MAIL bob@example.com").map(mail => password_in(mail.body))
+    expect 1 <= passwords.size <= 2 and Set.of(passwords).size == passwords.size
+    expect count_files_containing(hash_of(passwords[passwords.size - 1])) == 1
+    printed = [first.stdout, first.stderr, second.stdout, second.stderr].join("")
+    for password in passwords {
+      expect since.places_reached(password) == [:mail("bob@example.com")]
+      expect not printed.contains(password) and count_files_containing(password) == 0
+    }
+  })
+}
+
+test "two administrators who run at once don't repeat each other's steps" with scenarios {
+  with_relay(() => {
+    prepare_reorganization()
+    since = checkpoint()
+    results = simulate(only: [], () => tasks.map_index(2, _ => run_command(relay_command)))
+
+    expect results.map(result => steps_in(result.stdout, "Done: ").size).sorted() == [0, 8]
+    for result in results {
+      expect result.exit_code == 0 or result.stderr.contains("has changed since the plan was made")
+    }
+
+    expect since.outgoing_calls("MAIL").size == 1
+    expect run_command(relay_command) == CommandResult { stdout: nothing_to_do }
+  })
+}
+
+test "a plan that can't be shown isn't carried out" with scenarios {
+  with_machine(() => {
+    write_file("accounts", ann_in_ops)
+    process = start_command("{command} --yes")
+    process.close_output()
+    expect process.wait_for_exit(1m) == 3
     expect read_file("ldap/journal.jsonl") is none
   })
 }
