@@ -18,12 +18,52 @@ expect_text() {
   grep -qF -- "$2" "$1" || { echo "expected '$2' in $1, but got: $(cat "$1")"; exit 1; }
 }
 
-printf 'group ops\n' > accounts
-expect_exit 0 "$PROGRAM" accounts --directory ldap --dry-run
-expect_text out '1. create group ops'
+provision() {
+  "$PROGRAM" accounts --directory ldap --from it@example.com --outbox outbox "$@"
+}
 
-expect_exit 2 "$PROGRAM" missing --directory ldap
-expect_text err 'no such file or folder'
+# Writes a company whose users are numbered from $1 to $2, with a group for every ten of them.
+write_company() {
+  awk -v first="$1" -v last="$2" 'BEGIN {
+    print "role admin"
+    for (n = first; n <= last; n++) {
+      group = "team" int(n / 10)
+      print "user user" n " user" n "@example.com User " n
+      print "group " group
+      print "member user" n " of " group
+      print "grant admin on db/" group " to " group
+    }
+  }' > accounts
+}
 
 expect_exit 0 "$PROGRAM" --help
 expect_text out usage
+
+expect_exit 2 provision
+expect_text err 'no such file or folder'
+
+# Neither a dry run nor an unconfirmed one creates anything.
+write_company 0 999
+expect_exit 0 provision --dry-run
+expect_text out 'Plan: 3,201 steps'
+expect_exit 4 provision < /dev/null
+test "$(ls)" = "$(printf 'accounts\nerr\nout')"
+
+echo yes | expect_exit 0 provision
+test "$(grep -c '^Done: ' out)" = 3201
+
+# Each password is in one private file, and isn't in the output or the directory.
+cat outbox/*.eml | tr -d '\r' | sed -n 's/^Temporary password: //p' > passwords
+test "$(wc -l < passwords)" -eq 1000
+test "$(sort -u passwords | wc -l)" -eq 1000
+test "$(cat out err ldap/* | grep -cFf passwords)" = 0
+test "$(ls -l outbox ldap | grep -c '^-rw-------')" = 1001
+
+# Half of the company leaves, and as many people join.
+write_company 500 1499
+expect_exit 0 provision --yes
+test "$(grep -c '^Done: .* delete user ' out)" = 500
+test "$(ls outbox | wc -l)" -eq 1500
+
+expect_exit 0 provision
+expect_text out 'Nothing to do'
