@@ -40,11 +40,11 @@ pub fn relay_from_settings() -> Delivery {
   // The library takes this to mean that each message should be printed to the log.
   if address == "log" { fail error.other("SMTP=log would put passwords in the log") }
 
-  if settings.has("SMTP_LOGIN") {
-    return :relay(mail.relay("SMTP").with_login_from_env("SMTP_LOGIN"))
-  }
+  // The library's own message for this would suggest SMTP=log.
+  with_tls = mail.relay("SMTP") catch _ { fail error.other("SMTP has to be in the form HOST:PORT") }
+  if settings.has("SMTP_LOGIN") { return :relay(with_tls.with_login_from_env("SMTP_LOGIN")) }
 
-  :relay(mail.relay_plain("SMTP") catch _ { mail.relay("SMTP") })
+  :relay(mail.relay_plain("SMTP") catch _ { with_tls })
 }
 
 fn send_to_relay(relay: mail.Relay, message: smtp.Mail) -> Mailer.send {

@@ -190,12 +190,14 @@ test "the password reaches its user through the relay, and nowhere else" with sc
   })
 }
 
-table BadRelay | settings: [Str] | message: Str {
-  unset        | []              | "set SMTP to a relay's HOST:PORT, or use --outbox"
-  log          | ["SMTP=log"]    | "SMTP=log would put passwords in the log"
+table BadRelay | settings: [Str]                            | message: Str {
+  unset        | []                                         | "set SMTP to a relay's HOST:PORT, or use --outbox"
+  log          | ["SMTP=log"]                               | "SMTP=log would put passwords in the log"
+  no_port      | ["SMTP=relay"]                             | "SMTP has to be in the form HOST:PORT"
+  bad_login    | ["SMTP=relay:587", "SMTP_LOGIN=it:secret"] | "mail: SMTP_LOGIN has to be in the form user:password@HOST"
 }
 
-test "a relay that's missing or would log passwords is refused before any step" with scenarios {
+test "a relay that's badly set or would log passwords is refused before any step" with scenarios {
   relay = each(BadRelay.all)
   scenarios.run(main, autostart: false, settings: relay.settings, () => {
     write_file("accounts", ann_in_ops)
