@@ -1,82 +1,118 @@
 // Works out the steps that take a directory to the wanted accounts.
 import ./accounts { Accounts, Contact, Name }
 import ./directory { Change, Snapshot }
+import ./plan_rules { has_no_repeats, is_in_order, is_needed, is_whole_phase, phase }
 
 pub type Step = change(Change) | welcome(Name, Contact)
 
 // Removals come first, so that a run that stops halfway hasn't given a new grant to a member who is
 // about to leave. Welcomes come last, so that trouble with mail doesn't hold up anyone's access.
 pub fn plan(current: Snapshot, wanted: Accounts) -> List<Step> {
-  removals(current.accounts, wanted)
-    + additions(current.accounts, wanted)
+  // The plan has just the steps that are needed, once each and in order.
+  claim every step: Step { result.has(step) == is_needed(step, current, wanted) }
+  claim has_no_repeats(result) and is_in_order(result)
+
+  // No step deletes a user or a group that's still wanted.
+  claim every name, _ in wanted.users { not result.has(:change(:delete_user(name))) }
+  claim every name in wanted.groups { not result.has(:change(:remove_group(name))) }
+
+  revocations(current, wanted)
+    + deletions(current, wanted)
+    + updates(current, wanted)
+    + creations(current, wanted)
+    + assignments(current, wanted)
     + welcomes(current, wanted)
 }
 
-// Grants and memberships go before what they depend on.
-fn removals(current: Accounts, wanted: Accounts) -> List<Step> {
-  var steps = List<Step>()
-  for grant in current.grants {
-    if not wanted.grants.has(grant) { steps.push(:change(:revoke(grant))) }
-  }
+fn revocations(current: Snapshot, wanted: Accounts) -> List<Step> {
+  claim is_whole_phase(result, 1, current, wanted)
 
-  for member in current.members {
-    if not wanted.members.has(member) { steps.push(:change(:remove_member(member))) }
-  }
-
-  for name in current.groups {
-    if not wanted.groups.has(name) { steps.push(:change(:remove_group(name))) }
-  }
-
-  for name in current.roles {
-    if not wanted.roles.has(name) { steps.push(:change(:remove_role(name))) }
-  }
-
-  for name, _ in current.users {
-    if not wanted.users.has(name) { steps.push(:change(:delete_user(name))) }
-  }
-
-  steps
+  held = current.accounts
+  only_in(held.grants, wanted.grants).map(grant => Step.change(:revoke(grant)))
+    + only_in(held.members, wanted.members).map(member => Step.change(:remove_member(member)))
 }
 
-// Memberships and grants come after what they depend on.
-fn additions(current: Accounts, wanted: Accounts) -> List<Step> {
-  var steps = List<Step>()
-  for name, contact in wanted.users {
-    if not current.users.has(name) {
-      steps.push(:change(:create_user(name, contact)))
-    } else if current.users[name] != contact {
-      steps.push(:change(:update_user(name, contact)))
+fn deletions(current: Snapshot, wanted: Accounts) -> List<Step> {
+  claim is_whole_phase(result, 2, current, wanted)
+
+  held = current.accounts
+  groups = only_in(held.groups, wanted.groups).map(name => Step.change(:remove_group(name)))
+  roles = only_in(held.roles, wanted.roles).map(name => Step.change(:remove_role(name)))
+  users = users_only_in(held, wanted).map(name => Step.change(:delete_user(name)))
+  prove every step: Step {
+    if phase(step) == 2 and is_needed(step, current, wanted) {
+      match step {
+        :change(:remove_group(_)) => groups.has(step)
+        :change(:remove_role(_)) => roles.has(step)
+        else => users.has(step)
+      }
     }
   }
 
-  for name in wanted.groups {
-    if not current.groups.has(name) { steps.push(:change(:create_group(name))) }
+  groups + roles + users
+}
+
+fn updates(current: Snapshot, wanted: Accounts) -> List<Step> {
+  claim is_whole_phase(result, 3, current, wanted)
+
+  held = current.accounts
+  wanted.users.keys()
+    .filter(name => held.users.has(name) and held.users[name] != wanted.users[name])
+    .map(name => Step.change(:update_user(name, wanted.users[name])))
+}
+
+fn creations(current: Snapshot, wanted: Accounts) -> List<Step> {
+  claim is_whole_phase(result, 4, current, wanted)
+
+  held = current.accounts
+  users =
+    users_only_in(wanted, held).map(name => Step.change(:create_user(name, wanted.users[name])))
+  groups = only_in(wanted.groups, held.groups).map(name => Step.change(:create_group(name)))
+  roles = only_in(wanted.roles, held.roles).map(name => Step.change(:create_role(name)))
+  prove every step: Step {
+    if phase(step) == 4 and is_needed(step, current, wanted) {
+      match step {
+        :change(:create_group(_)) => groups.has(step)
+        :change(:create_role(_)) => roles.has(step)
+        else => users.has(step)
+      }
+    }
   }
 
-  for name in wanted.roles {
-    if not current.roles.has(name) { steps.push(:change(:create_role(name))) }
-  }
+  users + groups + roles
+}
 
-  for member in wanted.members {
-    if not current.members.has(member) { steps.push(:change(:add_member(member))) }
-  }
+fn assignments(current: Snapshot, wanted: Accounts) -> List<Step> {
+  claim is_whole_phase(result, 5, current, wanted)
 
-  for grant in wanted.grants {
-    if not current.grants.has(grant) { steps.push(:change(:grant(grant))) }
-  }
-
-  steps
+  held = current.accounts
+  only_in(wanted.members, held.members).map(member => Step.change(:add_member(member)))
+    + only_in(wanted.grants, held.grants).map(grant => Step.change(:grant(grant)))
 }
 
 fn welcomes(current: Snapshot, wanted: Accounts) -> List<Step> {
-  var steps = List<Step>()
-  for name, contact in wanted.users {
-    if not current.accounts.users.has(name) or current.awaiting_welcome.has(name) {
-      steps.push(:welcome(name, contact))
-    }
+  claim is_whole_phase(result, 6, current, wanted)
+
+  wanted.users.keys()
+    .filter(name => not current.accounts.users.has(name) or current.awaiting_welcome.has(name))
+    .map(name => Step.welcome(name, wanted.users[name]))
+}
+
+fn only_in<K: Key + Copy>(these: Set<K>, others: Set<K>) -> List<K> {
+  claim every key: K { result.has(key) == (these.has(key) and not others.has(key)) }
+  claim has_no_repeats(result)
+
+  these.keys().filter(key => not others.has(key))
+}
+
+fn users_only_in(these: Accounts, others: Accounts) -> List<Name> {
+  claim every name: Name {
+    result.has(name) == (these.users.has(name) and not others.users.has(name))
   }
 
-  steps
+  claim has_no_repeats(result)
+
+  these.users.keys().filter(name => not others.users.has(name))
 }
 
 pub fn Step.describe(self) -> Text {

@@ -1,0 +1,62 @@
+// What a plan has to be, in the terms that the planner's claims use. None of this is compiled.
+import ./accounts { Accounts }
+import ./directory { Snapshot }
+import ./planner { Step }
+
+// Whether the step closes a gap between the directory and the wanted accounts.
+pub spec fn is_needed(step: Step, current: Snapshot, wanted: Accounts) -> Bool {
+  held = current.accounts
+  match step {
+    :change(:revoke(grant)) => held.grants.has(grant) and not wanted.grants.has(grant)
+    :change(:remove_member(member)) => held.members.has(member) and not wanted.members.has(member)
+    :change(:remove_group(name)) => held.groups.has(name) and not wanted.groups.has(name)
+    :change(:remove_role(name)) => held.roles.has(name) and not wanted.roles.has(name)
+    :change(:delete_user(name)) => held.users.has(name) and not wanted.users.has(name)
+    :change(:update_user(name, contact)) =>
+      wanted.users.get(name) == contact and held.users.has(name) and held.users[name] != contact
+    :change(:create_user(name, contact)) =>
+      wanted.users.get(name) == contact and not held.users.has(name)
+    :change(:create_group(name)) => wanted.groups.has(name) and not held.groups.has(name)
+    :change(:create_role(name)) => wanted.roles.has(name) and not held.roles.has(name)
+    :change(:add_member(member)) => wanted.members.has(member) and not held.members.has(member)
+    :change(:grant(grant)) => wanted.grants.has(grant) and not held.grants.has(grant)
+    :change(:set_password(_, _)) => false
+    :welcome(name, contact) => wanted.users.get(name) == contact
+      and (not held.users.has(name) or current.awaiting_welcome.has(name))
+  }
+}
+
+// Every step of one phase comes before any step of the next.
+pub spec fn phase(step: Step) -> Int {
+  match step {
+    :change(:revoke(_) | :remove_member(_)) => 1
+    :change(:remove_group(_) | :remove_role(_) | :delete_user(_)) => 2
+    :change(:update_user(_, _)) => 3
+    :change(:create_user(_, _) | :create_group(_) | :create_role(_)) => 4
+    :change(:add_member(_) | :grant(_)) => 5
+    :change(:set_password(_, _)) | :welcome(_, _) => 6
+  }
+}
+
+pub spec fn is_in_order(steps: [Step]) -> Bool {
+  every i in 0..steps.size {
+    every j in 0..i { phase(steps[j]) <= phase(steps[i]) }
+  }
+}
+
+pub spec fn has_no_repeats<T: Exact + Equal>(items: [T]) -> Bool {
+  every i in 0..items.size {
+    every j in 0..i { items[j] != items[i] }
+  }
+}
+
+pub spec fn is_whole_phase(
+  steps: [Step],
+  number: Int,
+  current: Snapshot,
+  wanted: Accounts,
+) -> Bool {
+  has_no_repeats(steps) and every step: Step {
+    steps.has(step) == (phase(step) == number and is_needed(step, current, wanted))
+  }
+}
