@@ -1,0 +1,210 @@
+// What steps do to a directory, and proofs of what a plan therefore does. None of this is compiled.
+import ./accounts { Accounts, Contact, Grant, Member, Name }
+import ./directory { Change, Snapshot }
+import ./plan_rules { is_in_order, is_needed, phase }
+import ./planner { Step, plan }
+
+pub spec data Model {
+  users: SpecMap<Name, Contact>,
+  groups: SpecSet<Name>,
+  roles: SpecSet<Name>,
+  members: SpecSet<Member>,
+  grants: SpecSet<Grant>,
+  awaiting_welcome: SpecSet<Name>,
+}
+
+pub spec fn model_of(snapshot: Snapshot) -> Model {
+  Model {
+    users: SpecMap.of(snapshot.accounts.users),
+    groups: SpecSet.of(snapshot.accounts.groups.keys()),
+    roles: SpecSet.of(snapshot.accounts.roles.keys()),
+    members: SpecSet.of(snapshot.accounts.members.keys()),
+    grants: SpecSet.of(snapshot.accounts.grants.keys()),
+    awaiting_welcome: SpecSet.of(snapshot.awaiting_welcome.keys()),
+  }
+}
+
+spec fn Model.after_step(self, step: Step) -> Model {
+  match step {
+    :change(:revoke(grant)) => Model { ..self, grants: @grants.without(grant) }
+    :change(:remove_member(member)) => Model { ..self, members: @members.without(member) }
+    :change(:remove_group(name)) => Model { ..self, groups: @groups.without(name) }
+    :change(:remove_role(name)) => Model { ..self, roles: @roles.without(name) }
+    :change(:delete_user(name)) => Model {
+      ..self,
+      users: @users.without(name),
+      awaiting_welcome: @awaiting_welcome.without(name),
+    }
+    :change(:update_user(name, contact)) => Model {
+      ..self,
+      users: @users.with_entry(name, contact),
+    }
+    :change(:create_user(name, contact)) => Model {
+      ..self,
+      users: @users.with_entry(name, contact),
+      awaiting_welcome: @awaiting_welcome.with_key(name),
+    }
+    :change(:create_group(name)) => Model { ..self, groups: @groups.with_key(name) }
+    :change(:create_role(name)) => Model { ..self, roles: @roles.with_key(name) }
+    :change(:add_member(member)) => Model { ..self, members: @members.with_key(member) }
+    :change(:grant(grant)) => Model { ..self, grants: @grants.with_key(grant) }
+    :change(:set_password(name, _)) | :welcome(name, _) => Model {
+      ..self,
+      awaiting_welcome: @awaiting_welcome.without(name),
+    }
+  }
+}
+
+// The directory once these steps have run.
+spec fn after_steps(start: Snapshot, steps: [Step]) -> Model {
+  last_step = steps.last() else return model_of(start)
+  after_steps(start, steps[..steps.size - 1]).after_step(last_step)
+}
+
+spec fn are_needed(steps: [Step], current: Snapshot, wanted: Accounts) -> Bool {
+  every step in steps { is_needed(step, current, wanted) }
+}
+
+// Each `track_` lemma says what has become of one thing after any of the needed steps have run.
+proof fn track_group(current: Snapshot, wanted: Accounts, steps: [Step], name: Name) {
+  require are_needed(steps, current, wanted)
+  claim after_steps(current, steps).groups.has(name)
+    == if current.accounts.groups.has(name) {
+      not steps.has(:change(:remove_group(name)))
+    } else {
+      steps.has(:change(:create_group(name)))
+    }
+
+  if steps.size > 0 { track_group(current, wanted, steps[..steps.size - 1], name) }
+}
+
+proof fn track_role(current: Snapshot, wanted: Accounts, steps: [Step], name: Name) {
+  require are_needed(steps, current, wanted)
+  claim after_steps(current, steps).roles.has(name)
+    == if current.accounts.roles.has(name) {
+      not steps.has(:change(:remove_role(name)))
+    } else {
+      steps.has(:change(:create_role(name)))
+    }
+
+  if steps.size > 0 { track_role(current, wanted, steps[..steps.size - 1], name) }
+}
+
+proof fn track_member(current: Snapshot, wanted: Accounts, steps: [Step], member: Member) {
+  require are_needed(steps, current, wanted)
+  claim after_steps(current, steps).members.has(member)
+    == if current.accounts.members.has(member) {
+      not steps.has(:change(:remove_member(member)))
+    } else {
+      steps.has(:change(:add_member(member)))
+    }
+
+  if steps.size > 0 {
+    track_member(current, wanted, steps[..steps.size - 1], member)
+  }
+}
+
+proof fn track_grant(current: Snapshot, wanted: Accounts, steps: [Step], grant: Grant) {
+  require are_needed(steps, current, wanted)
+  claim after_steps(current, steps).grants.has(grant)
+    == if current.accounts.grants.has(grant) {
+      not steps.has(:change(:revoke(grant)))
+    } else {
+      steps.has(:change(:grant(grant)))
+    }
+
+  if steps.size > 0 { track_grant(current, wanted, steps[..steps.size - 1], grant) }
+}
+
+proof fn track_user(current: Snapshot, wanted: Accounts, steps: [Step], name: Name) {
+  require are_needed(steps, current, wanted)
+
+  spec is_touched = if wanted.users.get(name) is some(contact) {
+    steps.has(:change(:create_user(name, contact)))
+      or steps.has(:change(:update_user(name, contact)))
+  } else {
+    steps.has(:change(:delete_user(name)))
+  }
+
+  claim after_steps(current, steps).users.get(name)
+    == if is_touched { wanted.users.get(name) } else { current.accounts.users.get(name) }
+
+  if steps.size > 0 { track_user(current, wanted, steps[..steps.size - 1], name) }
+}
+
+proof fn track_welcome(current: Snapshot, wanted: Accounts, steps: [Step], name: Name) {
+  require are_needed(steps, current, wanted), is_in_order(steps), wanted.users.has(name)
+
+  spec welcome = Step.welcome(name, wanted.users[name])
+  claim if steps.has(welcome) or not is_needed(welcome, current, wanted) {
+    not after_steps(current, steps).awaiting_welcome.has(name)
+  }
+
+  if steps.size > 0 {
+    track_welcome(current, wanted, steps[..steps.size - 1], name)
+  }
+}
+
+// The directory holds just the wanted accounts, and none of them is owed a welcome.
+spec fn Model.matches(self, wanted: Accounts) -> Bool {
+  (every name: Name { @users.get(name) == wanted.users.get(name) })
+    and (every name: Name { @groups.has(name) == wanted.groups.has(name) })
+    and (every name: Name { @roles.has(name) == wanted.roles.has(name) })
+    and (every member: Member { @members.has(member) == wanted.members.has(member) })
+    and (every grant: Grant { @grants.has(grant) == wanted.grants.has(grant) })
+    and (every name: Name { not (wanted.users.has(name) and @awaiting_welcome.has(name)) })
+}
+
+spec fn is_plan(steps: [Step], current: Snapshot, wanted: Accounts) -> Bool {
+  is_in_order(steps) and every step: Step { steps.has(step) == is_needed(step, current, wanted) }
+}
+
+proof fn reaches_wanted(current: Snapshot, wanted: Accounts, steps: [Step]) {
+  require is_plan(steps, current, wanted)
+  claim after_steps(current, steps).matches(wanted)
+
+  end = after_steps(current, steps)
+  prove are_needed(steps, current, wanted)
+  prove every name: Name { end.users.get(name) == wanted.users.get(name) } by {
+    track_user(current, wanted, steps, name)
+  }
+
+  prove every name: Name { end.groups.has(name) == wanted.groups.has(name) } by {
+    track_group(current, wanted, steps, name)
+  }
+
+  prove every name: Name { end.roles.has(name) == wanted.roles.has(name) } by {
+    track_role(current, wanted, steps, name)
+  }
+
+  prove every member: Member { end.members.has(member) == wanted.members.has(member) } by {
+    track_member(current, wanted, steps, member)
+  }
+
+  prove every grant: Grant { end.grants.has(grant) == wanted.grants.has(grant) } by {
+    track_grant(current, wanted, steps, grant)
+  }
+
+  prove every name: Name {
+    not (wanted.users.has(name) and end.awaiting_welcome.has(name))
+  } by {
+    track_welcome(current, wanted, steps, name)
+  }
+}
+
+// Applying the plan yields the wanted accounts.
+pub proof fn plan_yields_wanted(current: Snapshot, wanted: Accounts) {
+  claim after_steps(current, plan(current, wanted)).matches(wanted) by {
+    reaches_wanted(current, wanted, plan(current, wanted))
+  }
+}
+
+// Planning again then yields no steps.
+pub proof fn nothing_left_to_plan(current: Snapshot, wanted: Accounts) {
+  require model_of(current).matches(wanted)
+  claim plan(current, wanted).is_empty() by {
+    steps = plan(current, wanted)
+    prove every step: Step { not is_needed(step, current, wanted) } by { cases step }
+    prove if steps.size > 0 { steps.has(steps[0]) }
+  }
+}
