@@ -46,7 +46,19 @@ pub fn Accounts.has(self, dependency: Dependency) -> Bool {
   }
 }
 
+// Every membership and grant has all that it refers to.
+pub spec fn Accounts.is_consistent(self) -> Bool {
+  (every member in @members { @users.has(member.user) and @groups.has(member.group) })
+    and every grant in @grants {
+      @roles.has(grant.role)
+        and @groups.has(grant.group)
+        and if grant.resource is :group(target) { @groups.has(target) }
+    }
+}
+
 pub fn Accounts.first_missing(self, dependencies: [Dependency]) -> Dependency? {
+  claim (result is none) == every dependency in dependencies { @has(dependency) }
+
   for dependency in dependencies {
     if not @has(dependency) { return dependency }
   }

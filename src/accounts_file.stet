@@ -16,6 +16,8 @@ type Line = blank | user(Name, Contact) | group(Name) | role(Name) | member(Memb
 
 // Any mistake refuses the whole file, since a line that was skipped would become a removal.
 pub fn parse(text: Str) -> Accounts {
+  claim if succeeds { result.is_consistent() }
+
   var lines = List<Line>()
   for index, line in text.trim_prefix("\u{feff}").lines() {
     lines.push(parse_line(line) catch problem { fail Mistake { line_number: index + 1, problem } })
@@ -24,6 +26,8 @@ pub fn parse(text: Str) -> Accounts {
   // Lines may come in any order, so what they refer to is read first.
   var wanted = read_declarations(lines)
   for index, line in lines {
+    invariant wanted.is_consistent()
+
     if line is :member(member) {
       check_declared(wanted, member.dependencies(), index + 1)
       wanted.members.add(member)
@@ -37,6 +41,8 @@ pub fn parse(text: Str) -> Accounts {
 }
 
 fn read_declarations(lines: [Line]) -> Accounts {
+  claim if succeeds { result.members.is_empty() and result.grants.is_empty() }
+
   var declared = Accounts {}
   for index, line in lines {
     match line {

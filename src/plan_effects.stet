@@ -208,3 +208,76 @@ pub proof fn nothing_left_to_plan(current: Snapshot, wanted: Accounts) {
     prove if steps.size > 0 { steps.has(steps[0]) }
   }
 }
+
+// When a step starts, those of the earlier phases have all run, and none of a later phase has.
+proof fn split_by_phase(current: Snapshot, wanted: Accounts, steps: [Step], at: Int) {
+  require is_plan(steps, current, wanted), 0 <= at < steps.size
+  claim is_needed(steps[at], current, wanted) and are_needed(steps[..at], current, wanted)
+  claim every step: Step {
+    if is_needed(step, current, wanted) and phase(step) < phase(steps[at]) { steps[..at].has(step) }
+  }
+
+  claim every step in steps[..at] { phase(step) <= phase(steps[at]) }
+}
+
+// A group is removed only after every grant that depends on it.
+pub proof fn grants_go_before_their_group(
+  current: Snapshot,
+  wanted: Accounts,
+  at: Int,
+  group: Name,
+  grant: Grant,
+) {
+  spec steps = plan(current, wanted)
+
+  require wanted.is_consistent(), 0 <= at < steps.size, steps[at] == :change(:remove_group(group))
+  require grant.group == group or grant.resource == :group(group)
+
+  claim not after_steps(current, steps[..at]).grants.has(grant)
+
+  split_by_phase(current, wanted, steps, at)
+  track_grant(current, wanted, steps[..at], grant)
+}
+
+// A user is added to a group only after both exist.
+pub proof fn both_exist_before_joining(
+  current: Snapshot,
+  wanted: Accounts,
+  at: Int,
+  member: Member,
+) {
+  spec steps = plan(current, wanted)
+
+  require wanted.is_consistent(), 0 <= at < steps.size, steps[at] == :change(:add_member(member))
+
+  claim after_steps(current, steps[..at]).users.has(member.user)
+  claim after_steps(current, steps[..at]).groups.has(member.group)
+
+  split_by_phase(current, wanted, steps, at)
+  track_user(current, wanted, steps[..at], member.user)
+  track_group(current, wanted, steps[..at], member.group)
+}
+
+// Wherever a run stops, any membership and grant that are in force together were both there at the
+// start, or are both wanted. So nobody has gained a role that the file doesn't give them.
+pub proof fn no_unwanted_access(
+  current: Snapshot,
+  wanted: Accounts,
+  steps_run: Int,
+  member: Member,
+  grant: Grant,
+) {
+  spec steps = plan(current, wanted)
+
+  require 0 <= steps_run < steps.size
+
+  spec stopped = after_steps(current, steps[..steps_run])
+  claim if stopped.members.has(member) and stopped.grants.has(grant) {
+    (current.accounts.members.has(member) and current.accounts.grants.has(grant))
+      or (wanted.members.has(member) and wanted.grants.has(grant))
+  }
+
+  split_by_phase(current, wanted, steps, steps_run)
+  track_member(current, wanted, steps[..steps_run], member)
+  track_grant(current, wanted, steps[..steps_run], grant)
+}
