@@ -1,6 +1,7 @@
 // A directory in memory. Like a real one, it refuses a change that comes out of order.
 import ./accounts { Dependency, Name }
 import ./directory { Change, Directory, Refusal, Snapshot }
+import ./plan_effects { model_of }
 
 pub type FakeDirectory {
   pub readonly snapshot: Snapshot,
@@ -23,6 +24,13 @@ pub FakeDirectory is Directory {
 
 // Makes the change, or fails with a Refusal and changes nothing.
 pub fn FakeDirectory.make(edit self, change: Change) {
+  // A change does just what the proofs about plans take it to do.
+  claim if succeeds {
+    model_of(@snapshot).is_same(model_of(old @snapshot).after_step(:change(change)))
+  }
+
+  claim if fails { identical(self, old self) }
+
   match change {
     :revoke(grant) => {
       if not @snapshot.accounts.grants.swap_remove(grant) { fail Refusal.not_there }

@@ -44,7 +44,17 @@ fn main() -> u8 {
   0
 }
 
+spec fn may_go_ahead(options: Options) -> Bool {
+  not options.dry_run and (options.yes or confirm returned true)
+}
+
 fn reconcile(options: Options) {
+  // Nothing is changed or mailed in a dry run, or before the plan has been confirmed.
+  claim before open_unchanged(_, _) { may_go_ahead(options) }
+  claim before carry_out(_, _) { may_go_ahead(options) }
+  claim never uses files except [files.read, journal.read, open_unchanged, carry_out]
+  claim never uses network except [carry_out]
+
   wanted = read_wanted(options.file.path())
   current = read_current(options.directory.path())
   steps = planner.plan(current, wanted)

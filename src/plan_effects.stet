@@ -24,7 +24,18 @@ pub spec fn model_of(snapshot: Snapshot) -> Model {
   }
 }
 
-spec fn Model.after_step(self, step: Step) -> Model {
+pub spec fn Model.is_same(self, other: Model) -> Bool {
+  (every name: Name { @users.get(name) == other.users.get(name) })
+    and (every name: Name { @groups.has(name) == other.groups.has(name) })
+    and (every name: Name { @roles.has(name) == other.roles.has(name) })
+    and (every member: Member { @members.has(member) == other.members.has(member) })
+    and (every grant: Grant { @grants.has(grant) == other.grants.has(grant) })
+    and (every name: Name {
+      @awaiting_welcome.has(name) == other.awaiting_welcome.has(name)
+    })
+}
+
+pub spec fn Model.after_step(self, step: Step) -> Model {
   match step {
     :change(:revoke(grant)) => Model { ..self, grants: @grants.without(grant) }
     :change(:remove_member(member)) => Model { ..self, members: @members.without(member) }

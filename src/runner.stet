@@ -2,7 +2,7 @@
 import smtp
 import ./accounts { Contact, Name }
 import ./directory { Change, Directory }
-import ./mail_out
+import ./mail_out { Mailer }
 import ./planner { Step }
 
 // The step at `index` failed. All of those before it ran, and none after it was tried.
@@ -10,6 +10,20 @@ pub data Stopped { index: Size, reason: Text }
 
 // Calls `on_done` with each step's index as soon as the step has run. Returns none if they all did.
 pub fn run<E>(steps: [Step], sender: smtp.Address, on_done: fn(Size) fails E) -> Stopped? {
+  // The steps are tried in the plan's order, and none is tried after a failure.
+  claim before run_step(step, _) {
+    steps.get(run_step.calls.size) == step and run_step never failed
+  }
+
+  // The result says where the run stopped.
+  claim if succeeds {
+    if result is some(stopped) {
+      run_step.calls.size == stopped.index + 1 and run_step failed
+    } else {
+      run_step.calls.size == steps.size and run_step never failed
+    }
+  }
+
   for index, step in steps {
     run_step(step, sender) catch failure { return Stopped { index, reason: failure.reason } }
     on_done(index)
@@ -23,6 +37,12 @@ data StepFailure { reason: Text }
 fn step_failure(reason: Str) -> StepFailure { StepFailure { reason } }
 
 fn run_step(step: Step, sender: smtp.Address) {
+  // A step only counts as run if the directory made its change.
+  claim succeeds == Directory.apply returned :done
+  claim if step is :change(change) {
+    Mailer.send never called and Directory.apply.calls.size == 1 and Directory.apply(change) called
+  }
+
   match step {
     :change(change) => change_directory(change)
     :welcome(user, contact) => welcome(user, contact, sender)
@@ -42,6 +62,10 @@ fn change_directory(change: Change) {
 // The message goes first. So a password only starts to work once it has been mailed, and a rerun
 // never resets one that someone has signed in with.
 fn welcome(user: Name, contact: Contact, sender: smtp.Address) {
+  claim mail_out.generate_password.calls.size == 1 and Mailer.send.calls.size == 1
+  claim before Directory.apply(_) { Mailer.send returned :sent }
+  claim succeeds == Directory.apply returned :done
+
   password = mail_out.generate_password()
   hash = copy password.hash
   match mail_out.send_welcome(sender, user, contact, take password) {

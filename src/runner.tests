@@ -2,7 +2,6 @@ import ./accounts { Accounts, Grant }
 import ./accounts_file { parse }
 import ./fake_directory { FakeDirectory }
 import ./fakes { FakeMailer, hash_of, it_desk, password_in }
-import ./mail_out { Mailer }
 
 with Directory = FakeDirectory.new(), Mailer = FakeMailer {}
 
