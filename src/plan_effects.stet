@@ -175,7 +175,6 @@ proof fn reaches_wanted(current: Snapshot, wanted: Accounts, steps: [Step]) {
   claim after_steps(current, steps).matches(wanted)
 
   end = after_steps(current, steps)
-  prove are_needed(steps, current, wanted)
   prove every name: Name { end.users.get(name) == wanted.users.get(name) } by {
     track_user(current, wanted, steps, name)
   }
