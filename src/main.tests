@@ -288,3 +288,16 @@ test "a plan that can't be shown isn't carried out" with scenarios {
     expect read_file("ldap/journal.jsonl") is none
   })
 }
+
+test "a run whose output is lost midway stops, and says how far it got" with scenarios {
+  with_machine(() => {
+    write_file("accounts", ann_in_ops)
+    process = start_command(command)
+    expect becomes_true(1s, () => process.stdout().contains("Type yes"))
+    process.close_output()
+    process.type_text("yes\n")
+    expect process.wait_for_exit(1m) == 3
+    expect process.stderr().ends_with("The last step that ran was 1.\n")
+    expect run_command("{command} --dry-run").stdout.starts_with("Plan: 3 steps\n  1. create group")
+  })
+}
