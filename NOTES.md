@@ -2,7 +2,8 @@
 
 ## Open questions
 - **What is the directory?** The spec names only a fake one, so the command keeps a fake directory in
-  a folder. A real one would be another provider of the `Directory` port.
+  a folder. A real one would need its own way to read a `Snapshot`, and a provider of the
+  `Directory` port.
 - **How does the directory learn a password that only the mail-out step gets?** It's given the
   password's hash, after the message has gone.
 - **What does "exactly once" mean when a welcome fails halfway?** It's taken to be about each
@@ -23,3 +24,22 @@
 5. Nothing is changed or mailed in a dry run, or before I've confirmed the plan.
 6. A run stops at its first failure and tells me exactly which steps ran. A rerun does only the rest.
 7. Wherever a run stops, nobody has been given a role that my file doesn't give them.
+
+## Other rules
+- A plan has removals first, then additions, then welcomes. So someone who moves between groups is
+  briefly in neither.
+- Any mistake refuses the whole file. Declaring a user twice is a mistake, but any other line may be
+  repeated, and users may share an address.
+- A user is known by name. A new address or full name is an update, and sends no mail. A new name
+  deletes the account and creates another.
+- The file is read once, so editing it at the prompt doesn't change the plan. If another run has
+  changed the directory by then, no step runs.
+- A run waits while another is carrying out its plan, but nobody waits for one that's at the prompt.
+- A folder with no directory in it counts as an empty directory, and the output says so. A damaged
+  directory is refused.
+- If a run is killed, the step after the last `Done` may have run too. The next plan shows which.
+- A run with any step to carry out needs `--from`, and a relay or an outbox, even if it sends no mail.
+- A relay has to use TLS, unless it's on this machine and needs no login. `SMTP=log` is refused. Only
+  the code of a relay's reply is shown, and never its words.
+- The directory keeps its whole history, including the hashes of temporary passwords. Signing in, and
+  changing or expiring a password, are outside this program.
