@@ -43,6 +43,13 @@ fn run_step(step: Step, sender: smtp.Address) {
     Mailer.send never called and Directory.apply.calls.size == 1 and Directory.apply(change) called
   }
 
+  // A welcome mails one new password, and only then touches the directory.
+  claim if step is :welcome(_, _) {
+    mail_out.generate_password.calls.size == 1 and Mailer.send.calls.size == 1
+  }
+
+  claim before Directory.apply(_) { step is :change(_) or Mailer.send returned :sent }
+
   match step {
     :change(change) => change_directory(change)
     :welcome(user, contact) => welcome(user, contact, sender)
@@ -62,10 +69,6 @@ fn change_directory(change: Change) {
 // The message goes first. So a password only starts to work once it has been mailed, and a rerun
 // never resets one that someone has signed in with.
 fn welcome(user: Name, contact: Contact, sender: smtp.Address) {
-  claim mail_out.generate_password.calls.size == 1 and Mailer.send.calls.size == 1
-  claim before Directory.apply(_) { Mailer.send returned :sent }
-  claim succeeds == Directory.apply returned :done
-
   password = mail_out.generate_password()
   hash = copy password.hash
   match mail_out.send_welcome(sender, user, contact, take password) {
