@@ -1,5 +1,6 @@
 // Reads the administrator's file of wanted accounts. README.md describes its lines.
 import ./accounts { Accounts, Contact, Dependency, Email, Grant, Member, Name, Resource }
+import ./file_rules { includes, is_printable, is_well_formed, repeats_no_user, says, words_in }
 
 pub type Problem =
   | unprintable
@@ -12,21 +13,63 @@ pub type Problem =
 
 pub data Mistake { line_number: Int, problem: Problem }
 
-type Line = blank | user(Name, Contact) | group(Name) | role(Name) | member(Member) | grant(Grant)
+pub type Line =
+  | blank
+  | user(Name, Contact)
+  | group(Name)
+  | role(Name)
+  | member(Member)
+  | grant(Grant)
 
 // Any mistake refuses the whole file, since a line that was skipped would become a removal.
 pub fn parse(text: Str) -> Accounts {
   claim if succeeds { result.is_consistent() }
 
+  // The accounts have all that the file's lines say, and nothing else.
+  spec texts = text.trim_prefix("\u{feff}").lines()
+  claim if succeeds {
+    every line: Line {
+      includes(result, line)
+        == (line is not :blank and any text_line in texts { says(text_line, line) })
+    }
+  }
+
+  // No line is skipped for being malformed.
+  claim if succeeds {
+    every text_line in texts {
+      any line: Line { says(text_line, line) }
+    }
+  }
+
+  // A file with no mistake is accepted.
+  claim every meant: List<Line> {
+    if is_well_formed(texts, meant) { succeeds }
+  }
+
   var lines = List<Line>()
   for index, line in text.trim_prefix("\u{feff}").lines() {
+    invariant lines.size == index
+    invariant every at in 0..index {
+      every other: Line { says(texts[at], other) == (other == lines[at]) }
+    }
+
     lines.push(parse_line(line) catch problem { fail Mistake { line_number: index + 1, problem } })
   }
 
   // Lines may come in any order, so what they refer to is read first.
+  prove every meant: List<Line> {
+    if is_well_formed(texts, meant) { meant == lines }
+  }
+
+  prove every at in 0..texts.size { says(texts[at], lines[at]) }
   var wanted = read_declarations(lines)
   for index, line in lines {
     invariant wanted.is_consistent()
+    invariant every other: Line {
+      includes(wanted, other)
+        == (other is not :blank
+          and if is_declaration(other) { lines.has(other) } else { lines[..index].has(other) })
+    }
 
     if line is :member(member) {
       check_declared(wanted, member.dependencies(), index + 1)
@@ -40,14 +83,28 @@ pub fn parse(text: Str) -> Accounts {
   wanted
 }
 
+spec fn is_declaration(line: Line) -> Bool { line is :user(_, _) | :group(_) | :role(_) }
+
 fn read_declarations(lines: [Line]) -> Accounts {
   claim if succeeds { result.members.is_empty() and result.grants.is_empty() }
+  claim if succeeds {
+    every line: Line {
+      includes(result, line) == (is_declaration(line) and lines.has(line))
+    }
+  }
+
+  claim if repeats_no_user(lines) { succeeds }
 
   var declared = Accounts {}
   for index, line in lines {
+    invariant every other: Line {
+      includes(declared, other) == (is_declaration(other) and lines[..index].has(other))
+    }
+
     match line {
       :user(name, contact) => {
         if declared.users.has(name) {
+          prove includes(declared, :user(name, declared.users[name]))
           fail Mistake { line_number: index + 1, problem: :repeated_user(name) }
         }
 
@@ -69,6 +126,17 @@ fn check_declared(declared: Accounts, dependencies: [Dependency], line_number: I
 }
 
 fn parse_line(line: Str) -> Line {
+  claim if succeeds { says(line, result) }
+  claim every other: Line {
+    if is_printable(line) and says(line, other) { succeeds }
+  }
+
+  claim if succeeds {
+    every other: Line {
+      if says(line, other) { other == result }
+    }
+  }
+
   // The plan repeats these words on a terminal, where such a character could hide a step. A stray
   // carriage return could also hide the next line in a comment.
   if line.chars.any(character => character != '\t' and character.is_unsafe_to_print()) {
@@ -77,6 +145,7 @@ fn parse_line(line: Str) -> Line {
 
   var words = line.words().list()
   if words.find_where(word => word.starts_with("#")) is some(comment) { words.truncate(comment) }
+  prove words == words_in(line)
 
   match words {
     [] => :blank

@@ -57,6 +57,13 @@ test "a control character is refused, even in a comment" {
   expect mistake_in(text) == "line 1: the line has a control character"
 }
 
+// An editor may show any of these as a line break, so the administrator would think ann was named.
+test "no other kind of line break hides a line in a comment" {
+  line_break = each("\u{b}", "\u{c}", "\u{85}", "\u{2028}", "\u{2029}")
+  expect mistake_in("# Staff{line_break}user ann a@example.com")
+    == "line 1: the line has a control character"
+}
+
 test "a line can only refer to what's declared" {
   start = "user ann ann@example.com\ngroup ops\nrole admin\n"
   expect mistake_in(start + "member bob of ops") == "line 4: user bob isn't declared"

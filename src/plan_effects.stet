@@ -1,6 +1,8 @@
 // What steps do to a directory, and proofs of what a plan therefore does. None of this is compiled.
 import ./accounts { Accounts, Contact, Grant, Member, Name }
+import ./accounts_file { Line, parse }
 import ./directory { Change, Snapshot }
+import ./file_rules { includes, says, words_in }
 import ./plan_rules { is_in_order, is_needed, phase }
 import ./planner { Step, plan }
 
@@ -290,4 +292,30 @@ pub proof fn no_unwanted_access(
   split_by_phase(current, wanted, steps, steps_run)
   track_member(current, wanted, steps[..steps_run], member)
   track_grant(current, wanted, steps[..steps_run], grant)
+}
+
+// If any line of the file starts with `user NAME` or `group NAME`, the plan doesn't delete that
+// user or group, whatever else is on the line.
+pub proof fn keeps_what_the_file_names(text: Str, current: Snapshot, at: Int, name: Name) {
+  spec lines = text.trim_prefix("\u{feff}").lines()
+  spec words = words_in(lines[at])
+
+  require 0 <= at < lines.size, words.size >= 2, words[1] == name
+
+  claim if parse(text) returns wanted and words[0] == "user" {
+    not plan(current, wanted).has(:change(:delete_user(name)))
+  }
+
+  claim if parse(text) returns wanted and words[0] == "group" {
+    not plan(current, wanted).has(:change(:remove_group(name)))
+  }
+
+  prove if parse(text) returns wanted {
+    every line: Line {
+      if says(lines[at], line) { includes(wanted, line) }
+    }
+  }
+
+  prove if parse(text) returns wanted and words[0] == "user" { wanted.users.has(name) }
+  prove if parse(text) returns wanted and words[0] == "group" { wanted.groups.has(name) }
 }
