@@ -29,9 +29,25 @@ pub data Accounts {
 // Something that a membership or a grant needs in order to exist.
 pub type Dependency = user(Name) | group(Name) | role(Name)
 
-pub fn Member.dependencies(self) -> List<Dependency> { [:user(@user), :group(@group)] }
+pub spec fn Member.uses_of(self, dependency: Dependency) -> Int {
+  Int(dependency == :user(@user)) + Int(dependency == :group(@group))
+}
+
+pub spec fn Grant.uses_of(self, dependency: Dependency) -> Int {
+  Int(dependency == :role(@role))
+    + Int(dependency == :group(@group))
+    + Int(@resource is :group(target) and dependency == :group(target))
+}
+
+pub fn Member.dependencies(self) -> List<Dependency> {
+  claim every dependency: Dependency { result.count_of(dependency) == @uses_of(dependency) }
+
+  [:user(@user), :group(@group)]
+}
 
 pub fn Grant.dependencies(self) -> List<Dependency> {
+  claim every dependency: Dependency { result.count_of(dependency) == @uses_of(dependency) }
+
   match @resource {
     :group(target) => [:role(@role), :group(@group), :group(target)]
     :outside(_) => [:role(@role), :group(@group)]

@@ -1,5 +1,5 @@
 // A directory in memory. Like a real one, it refuses a change that comes out of order.
-import ./accounts { Dependency, Name }
+import ./accounts { Accounts, Dependency, Grant, Member, Name }
 import ./directory { Change, Directory, Refusal, Snapshot }
 import ./plan_effects { model_of }
 
@@ -9,6 +9,23 @@ pub type FakeDirectory {
   // How many grants and memberships need each user, group and role, so that a removal doesn't have
   // to search them all.
   dependents: Map<Dependency, Int>,
+}
+  // No membership or grant is ever left without what it refers to.
+  claim @snapshot.accounts.is_consistent()
+  // So a removal is refused just when something still depends on it.
+  claim every dependency: Dependency {
+    count_in(@dependents, dependency)
+      == uses_of(dependency, @snapshot.accounts.members, @snapshot.accounts.grants)
+  }
+
+spec fn count_in(dependents: Map<Dependency, Int>, dependency: Dependency) -> Int {
+  dependents.get(dependency) else 0
+}
+
+// A grant on its own group uses that group twice.
+spec fn uses_of(dependency: Dependency, members: Set<Member>, grants: Set<Grant>) -> Int {
+  members.keys().sum(member => member.uses_of(dependency))
+    + grants.keys().sum(grant => grant.uses_of(dependency))
 }
 
 pub fn FakeDirectory.new() -> FakeDirectory {
@@ -24,7 +41,8 @@ pub FakeDirectory is Directory {
 
 // Makes the change, or fails with a Refusal and changes nothing.
 pub fn FakeDirectory.make(edit self, change: Change) {
-  // A change does just what the proofs about plans take it to do.
+  // It accepts just the changes that the proofs about plans expect, and does just what they assume.
+  claim succeeds == model_of(old @snapshot).accepts(:change(change))
   claim if succeeds {
     model_of(@snapshot).is_same(model_of(old @snapshot).after_step(:change(change)))
   }
@@ -34,11 +52,11 @@ pub fn FakeDirectory.make(edit self, change: Change) {
   match change {
     :revoke(grant) => {
       if not @snapshot.accounts.grants.swap_remove(grant) { fail Refusal.not_there }
-      @count_dependent(grant.dependencies(), -1)
+      count_dependent(edit @dependents, grant.dependencies(), -1)
     }
     :remove_member(member) => {
       if not @snapshot.accounts.members.swap_remove(member) { fail Refusal.not_there }
-      @count_dependent(member.dependencies(), -1)
+      count_dependent(edit @dependents, member.dependencies(), -1)
     }
     :remove_group(name) => {
       @check_removable(:group(name))
@@ -68,12 +86,12 @@ pub fn FakeDirectory.make(edit self, change: Change) {
     :add_member(member) => {
       @check_present(member.dependencies())
       if not @snapshot.accounts.members.add(member) { fail Refusal.already_there }
-      @count_dependent(member.dependencies(), 1)
+      count_dependent(edit @dependents, member.dependencies(), 1)
     }
     :grant(grant) => {
       @check_present(grant.dependencies())
       if not @snapshot.accounts.grants.add(grant) { fail Refusal.already_there }
-      @count_dependent(grant.dependencies(), 1)
+      count_dependent(edit @dependents, grant.dependencies(), 1)
     }
     :set_password(name, hash) => {
       @check_present([:user(name)])
@@ -90,10 +108,22 @@ fn FakeDirectory.check_present(self, dependencies: [Dependency]) {
 }
 
 fn FakeDirectory.check_removable(self, dependency: Dependency) {
+  claim succeeds
+    == (@snapshot.accounts.has(dependency) and not model_of(@snapshot).is_in_use(dependency))
+
   if not @snapshot.accounts.has(dependency) { fail Refusal.not_there }
   if @dependents.get(dependency) is some(count) and count > 0 { fail Refusal.in_use }
 }
 
-fn FakeDirectory.count_dependent(edit self, dependencies: [Dependency], difference: Int) {
-  for dependency in dependencies { @dependents.get_or_insert(dependency, 0) += difference }
+fn count_dependent(
+  edit dependents: Map<Dependency, Int>,
+  dependencies: [Dependency],
+  difference: Int,
+) {
+  claim every other: Dependency {
+    count_in(dependents, other)
+      == count_in(old dependents, other) + difference * dependencies.count_of(other)
+  }
+
+  for dependency in dependencies { dependents.get_or_insert(dependency, 0) += difference }
 }

@@ -37,6 +37,19 @@ test "nothing is removed while a grant or a membership depends on it" {
   )
 }
 
+test "a group with a grant on itself can go once that's revoked, and no sooner" {
+  on_itself = Grant { ..grant, resource: :group("ops") }
+  expect_refusal(basics + [:grant(on_itself)], :remove_group("ops"), :in_use)
+  expect_refusal(
+    basics + [:grant(on_itself), :grant(grant), :revoke(on_itself)],
+    :remove_group("ops"),
+    :in_use,
+  )
+
+  fake = directory_after(basics + [:grant(on_itself), :revoke(on_itself), :remove_group("ops")])
+  expect not fake.snapshot.accounts.groups.has("ops")
+}
+
 test "nothing is added before what it depends on" {
   expect_refusal(basics[1..], :add_member(member), :missing(:user("ann")))
   expect_refusal(basics[..1], :add_member(member), :missing(:group("ops")))

@@ -1,9 +1,9 @@
 // What steps do to a directory, and proofs of what a plan therefore does. None of this is compiled.
-import ./accounts { Accounts, Contact, Grant, Member, Name }
+import ./accounts { Accounts, Contact, Dependency, Grant, Member, Name }
 import ./accounts_file { Line, parse }
 import ./directory { Change, Snapshot }
 import ./file_rules { includes, says, words_in }
-import ./plan_rules { is_in_order, is_needed, phase }
+import ./plan_rules { has_no_repeats, is_in_order, is_needed, phase }
 import ./planner { Step, plan }
 
 pub spec data Model {
@@ -65,6 +65,33 @@ pub spec fn Model.after_step(self, step: Step) -> Model {
       ..self,
       awaiting_welcome: @awaiting_welcome.without(name),
     }
+  }
+}
+
+// Whether a membership or a grant still depends on it.
+pub spec fn Model.is_in_use(self, dependency: Dependency) -> Bool {
+  (any member: Member { @members.has(member) and member.uses_of(dependency) > 0 })
+    or any grant: Grant { @grants.has(grant) and grant.uses_of(dependency) > 0 }
+}
+
+// Whether the directory lets this step be taken now.
+pub spec fn Model.accepts(self, step: Step) -> Bool {
+  match step {
+    :change(:revoke(grant)) => @grants.has(grant)
+    :change(:remove_member(member)) => @members.has(member)
+    :change(:remove_group(name)) => @groups.has(name) and not @is_in_use(:group(name))
+    :change(:remove_role(name)) => @roles.has(name) and not @is_in_use(:role(name))
+    :change(:delete_user(name)) => @users.has(name) and not @is_in_use(:user(name))
+    :change(:create_user(name, _)) => not @users.has(name)
+    :change(:create_group(name)) => not @groups.has(name)
+    :change(:create_role(name)) => not @roles.has(name)
+    :change(:add_member(member)) =>
+      not @members.has(member) and @users.has(member.user) and @groups.has(member.group)
+    :change(:grant(grant)) => not @grants.has(grant)
+      and @roles.has(grant.role)
+      and @groups.has(grant.group)
+      and if grant.resource is :group(target) { @groups.has(target) }
+    :change(:update_user(name, _) | :set_password(name, _)) | :welcome(name, _) => @users.has(name)
   }
 }
 
@@ -230,6 +257,113 @@ proof fn split_by_phase(current: Snapshot, wanted: Accounts, steps: [Step], at: 
   }
 
   claim every step in steps[..at] { phase(step) <= phase(steps[at]) }
+}
+
+// By the time that something is deleted, whatever depended on it has gone.
+proof fn is_unused_when_deleted(
+  current: Snapshot,
+  wanted: Accounts,
+  steps: [Step],
+  at: Int,
+  dependency: Dependency,
+) {
+  require is_plan(steps, current, wanted), wanted.is_consistent(), 0 <= at < steps.size
+  require phase(steps[at]) == 2, not wanted.has(dependency)
+  claim not after_steps(current, steps[..at]).is_in_use(dependency)
+
+  split_by_phase(current, wanted, steps, at)
+  now = after_steps(current, steps[..at])
+  prove every member: Member {
+    if now.members.has(member) { wanted.members.has(member) }
+  } by {
+    track_member(current, wanted, steps[..at], member)
+  }
+
+  prove every grant: Grant {
+    if now.grants.has(grant) { wanted.grants.has(grant) }
+  } by {
+    track_grant(current, wanted, steps[..at], grant)
+  }
+}
+
+// Once the creations are over, everything that's wanted exists.
+proof fn exists_when_assigned(
+  current: Snapshot,
+  wanted: Accounts,
+  steps: [Step],
+  at: Int,
+  name: Name,
+) {
+  require is_plan(steps, current, wanted), 0 <= at < steps.size, phase(steps[at]) > 4
+
+  spec now = after_steps(current, steps[..at])
+  claim if wanted.users.has(name) { now.users.has(name) }
+  claim if wanted.groups.has(name) { now.groups.has(name) }
+  claim if wanted.roles.has(name) { now.roles.has(name) }
+
+  split_by_phase(current, wanted, steps, at)
+  track_user(current, wanted, steps[..at], name)
+  track_group(current, wanted, steps[..at], name)
+  track_role(current, wanted, steps[..at], name)
+}
+
+proof fn accepts_next_step(current: Snapshot, wanted: Accounts, steps: [Step], at: Int) {
+  require is_plan(steps, current, wanted), has_no_repeats(steps), wanted.is_consistent()
+  require 0 <= at < steps.size
+  claim after_steps(current, steps[..at]).accepts(steps[at])
+
+  split_by_phase(current, wanted, steps, at)
+  done = steps[..at]
+  step = steps[at]
+  prove not done.has(step)
+  if step is :change(:revoke(grant)) { track_grant(current, wanted, done, grant) }
+  if step is :change(:remove_member(member)) { track_member(current, wanted, done, member) }
+  if step is :change(:remove_group(name)) {
+    track_group(current, wanted, done, name)
+    is_unused_when_deleted(current, wanted, steps, at, :group(name))
+  }
+
+  if step is :change(:remove_role(name)) {
+    track_role(current, wanted, done, name)
+    is_unused_when_deleted(current, wanted, steps, at, :role(name))
+  }
+
+  if step is :change(:delete_user(name)) {
+    track_user(current, wanted, done, name)
+    is_unused_when_deleted(current, wanted, steps, at, :user(name))
+  }
+
+  if step is :change(:update_user(name, _) | :create_user(name, _)) {
+    track_user(current, wanted, done, name)
+  }
+
+  if step is :change(:create_group(name)) { track_group(current, wanted, done, name) }
+  if step is :change(:create_role(name)) { track_role(current, wanted, done, name) }
+  if step is :change(:add_member(member)) {
+    track_member(current, wanted, done, member)
+    exists_when_assigned(current, wanted, steps, at, member.user)
+    exists_when_assigned(current, wanted, steps, at, member.group)
+  }
+
+  if step is :change(:grant(grant)) {
+    track_grant(current, wanted, done, grant)
+    exists_when_assigned(current, wanted, steps, at, grant.role)
+    exists_when_assigned(current, wanted, steps, at, grant.group)
+    if grant.resource is :group(target) { exists_when_assigned(current, wanted, steps, at, target) }
+  }
+
+  if step is :welcome(name, _) { exists_when_assigned(current, wanted, steps, at, name) }
+}
+
+// The directory accepts each step of a plan when its turn comes.
+pub proof fn every_step_is_accepted(current: Snapshot, wanted: Accounts, at: Int) {
+  spec steps = plan(current, wanted)
+
+  require wanted.is_consistent(), 0 <= at < steps.size
+
+  claim after_steps(current, steps[..at]).accepts(steps[at])
+
+  accepts_next_step(current, wanted, steps, at)
 }
 
 // A group is removed only after every grant that depends on it.
