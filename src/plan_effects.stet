@@ -175,10 +175,10 @@ proof fn track_user(current: Snapshot, wanted: Accounts, steps: [Step], name: Na
 proof fn track_welcome(current: Snapshot, wanted: Accounts, steps: [Step], name: Name) {
   require are_needed(steps, current, wanted), is_in_order(steps), wanted.users.has(name)
 
-  spec welcome = Step.welcome(name, wanted.users[name])
-  claim if steps.has(welcome) or not is_needed(welcome, current, wanted) {
-    not after_steps(current, steps).awaiting_welcome.has(name)
-  }
+  spec contact = wanted.users[name]
+  claim after_steps(current, steps).awaiting_welcome.has(name)
+    == (not steps.has(:welcome(name, contact))
+      and (current.awaiting_welcome.has(name) or steps.has(:change(:create_user(name, contact)))))
 
   if steps.size > 0 {
     track_welcome(current, wanted, steps[..steps.size - 1], name)
@@ -364,6 +364,79 @@ pub proof fn every_step_is_accepted(current: Snapshot, wanted: Accounts, at: Int
   claim after_steps(current, steps[..at]).accepts(steps[at])
 
   accepts_next_step(current, wanted, steps, at)
+}
+
+// A needed step stays needed until it has run, and no other step becomes needed.
+proof fn track_need(current: Snapshot, wanted: Accounts, done: [Step], left: Snapshot, step: Step) {
+  require are_needed(done, current, wanted), is_in_order(done)
+  require model_of(left).is_same(after_steps(current, done))
+  require if step is :welcome(name, contact) and done.has(step) {
+    current.accounts.users.has(name) or done.has(:change(:create_user(name, contact)))
+  }
+
+  claim is_needed(step, left, wanted) == (is_needed(step, current, wanted) and not done.has(step))
+
+  if step is :change(:revoke(grant) | :grant(grant)) { track_grant(current, wanted, done, grant) }
+  if step is :change(:remove_member(member) | :add_member(member)) {
+    track_member(current, wanted, done, member)
+  }
+
+  if step is :change(:remove_group(name) | :create_group(name)) {
+    track_group(current, wanted, done, name)
+  }
+
+  if step is :change(:remove_role(name) | :create_role(name)) {
+    track_role(current, wanted, done, name)
+  }
+
+  if step is :change(:delete_user(name) | :update_user(name, _) | :create_user(name, _)) {
+    track_user(current, wanted, done, name)
+  }
+
+  if step is :welcome(name, _) and wanted.users.has(name) {
+    track_user(current, wanted, done, name)
+    track_welcome(current, wanted, done, name)
+  }
+}
+
+proof fn needs_only_the_rest(
+  current: Snapshot,
+  wanted: Accounts,
+  steps: [Step],
+  steps_run: Int,
+  left: Snapshot,
+  step: Step,
+) {
+  require is_plan(steps, current, wanted), has_no_repeats(steps), 0 <= steps_run <= steps.size
+  require model_of(left).is_same(after_steps(current, steps[..steps_run]))
+  claim is_needed(step, left, wanted) == steps[steps_run..].has(step)
+
+  done = steps[..steps_run]
+  prove are_needed(done, current, wanted) and is_in_order(done)
+  prove steps[steps_run..].has(step) == (steps.has(step) and not done.has(step))
+  if done.find(step) is some(at) { split_by_phase(current, wanted, steps, at) }
+  track_need(current, wanted, done, left, step)
+}
+
+// Wherever a run stops, the next plan for the same file has all the steps that didn't run, and no
+// others. Those of one phase may come in another order.
+pub proof fn rerun_does_only_the_rest(
+  current: Snapshot,
+  wanted: Accounts,
+  steps_run: Int,
+  left: Snapshot,
+) {
+  spec steps = plan(current, wanted)
+
+  require 0 <= steps_run <= steps.size
+  require model_of(left).is_same(after_steps(current, steps[..steps_run]))
+
+  claim every step: Step { plan(left, wanted).has(step) == steps[steps_run..].has(step) } by {
+    needs_only_the_rest(current, wanted, steps, steps_run, left, step)
+  }
+
+  // So no step that ran is done again.
+  claim every step in steps[..steps_run] { not plan(left, wanted).has(step) }
 }
 
 // A group is removed only after every grant that depends on it.
