@@ -4,6 +4,10 @@ import io
 import json
 import ./directory { Change, Directory, Snapshot }
 import ./fake_directory { FakeDirectory }
+import ./journal_rules {
+  after_changes, are_accepted, end_of_last_line, has_no_zeros, holds_journal, records,
+}
+import ./plan_effects { Model, equal_snapshots, model_of }
 
 pub data Damaged { line_number: Int }
 
@@ -14,14 +18,63 @@ pub Damaged is Shown {
 // The directory in a folder, open for changes. Other runs wait until it's dropped.
 pub type Journal { fake: FakeDirectory, file: io.Appender, lock: io.Lock }
 
+spec fn is_file_missing() -> Bool { io.read failed io.Error { reason: :missing, .. } }
+
 // Returns none if there's no directory there yet. It writes nothing.
 pub fn read(folder: Path) -> Snapshot? {
+  claim never uses files except [files.read, io.lock]
+  claim before io.read(path, _) { path == file_in(folder) }
+
+  // A journal reads back as the directory that its changes made.
+  claim every io.read(_, _) returned contents {
+    every changes: List<Change> {
+      if holds_journal(contents, changes) {
+        succeeds and result is some(found) and model_of(found).is_same(after_changes(changes))
+      }
+    }
+  }
+
+  // No other failure is taken for a missing directory.
+  claim if succeeds {
+    if result is none {
+      io.lock failed io.Error { reason: :missing, .. } or is_file_missing()
+    } else {
+      io.read returned _
+    }
+  }
+
   _lock = io.lock("{folder}/", shared: true) catch io.Error { reason: :missing, .. } { return none }
   replay(try read_whole_lines(folder)).snapshot
 }
 
 // Creates an empty directory if there's none.
 pub fn open(folder: Path) -> Journal {
+  claim before io.read(path, _) { path == file_in(folder) }
+  claim before io.open_appender(path, _, _, _) {
+    path == file_in(folder) and io.save_private returned _
+  }
+
+  // The fresh copy keeps every change.
+  claim before io.save_private(path, saved) {
+    path == file_in(folder)
+      and (io.read returned _ or is_file_missing())
+      and every io.read(_, _) returned contents {
+        every changes: List<Change> {
+          if holds_journal(contents, changes) { records(saved, changes) }
+        }
+      }
+  }
+
+  claim every io.read(_, _) returned contents {
+    every changes: List<Change> {
+      if succeeds and holds_journal(contents, changes) {
+        result.model().is_same(after_changes(changes))
+      }
+    }
+  }
+
+  claim if succeeds and is_file_missing() { result.model().is_same(Model.empty()) }
+
   io.make_private_folders(folder)
   lock = io.lock("{folder}/")
   lines = read_whole_lines(folder) else []
@@ -32,11 +85,33 @@ pub fn open(folder: Path) -> Journal {
   Journal { fake, file: io.open_appender(file_in(folder)), lock }
 }
 
-pub fn Journal.holds(self, snapshot: Snapshot) -> Bool { @fake.snapshot == snapshot }
+pub spec fn Journal.model(self) -> Model { model_of(@fake.snapshot) }
+
+pub fn Journal.holds(self, snapshot: Snapshot) -> Bool {
+  claim if result { @model().is_same(model_of(snapshot)) } by {
+    equal_snapshots(@fake.snapshot, snapshot)
+  }
+
+  @fake.snapshot == snapshot
+}
 
 // After `unavailable`, memory may be ahead of the file, so open the journal again before going on.
 pub Journal is Directory {
   fn apply(edit self, change: Change) -> Directory.apply {
+    // It refuses just what the proofs about plans expect, and then changes nothing.
+    claim (result is :refused(_)) == not (old self).model().accepts(:change(change))
+    claim if result is :refused(_) { identical(@fake, old @fake) and io.Appender.add never called }
+
+    // Any other change is made, unless the disk fails.
+    claim result is :done | :refused(_) or io.Appender.add failed or io.Appender.sync failed
+    claim if result is :done {
+      @model().is_same((old self).model().after_step(:change(change)))
+    }
+
+    // It's only done once the file has one more line, which spells it, and has been synced.
+    claim if result is :done { @file.added == old @file.added + json.encode(change) + "\n" }
+    claim if result is :done { @file.synced_size == @file.size }
+
     @fake.make(change) catch refusal { return :refused(refusal) }
     @file.add("{json.encode(change)}\n") catch e { return :unavailable("{e}") }
     @file.sync() catch e { return :unavailable("{e}") }
@@ -55,14 +130,42 @@ fn read_whole_lines(folder: Path) -> List<u8>? {
 // A crash can leave the last line cut short, or with zeros in it. That change was never reported as
 // done, so it's left out.
 fn whole_lines_size(contents: [u8]) -> Size {
+  claim every changes: List<Change> {
+    if holds_journal(contents, changes) { result == end_of_last_line(contents) }
+  }
+
+  prove every changes: List<Change> {
+    if holds_journal(contents, changes) { not contents[..end_of_last_line(contents)].has(0) }
+  } by {
+    has_no_zeros(contents[..end_of_last_line(contents)], changes)
+  }
+
   last_end = contents.find_last('\n') else return 0
   last_start = if contents[..last_end].find_last('\n') is some(end) { end + 1 } else { 0 }
   if contents[last_start..last_end].has(0) { last_start } else { last_end + 1 }
 }
 
 fn replay(lines: [u8]) -> FakeDirectory {
+  claim if lines.is_empty() {
+    succeeds and model_of(result.snapshot).is_same(Model.empty())
+  }
+
+  claim every changes: List<Change> {
+    if records(lines, changes) and are_accepted(changes) {
+      succeeds and model_of(result.snapshot).is_same(after_changes(changes))
+    }
+  }
+
   var fake = FakeDirectory.new(), line_number = 0
   for line in lines.split('\n') {
+    invariant 0 <= line_number <= lines.parts('\n').size
+      and _rest.remaining() == lines.parts('\n')[line_number..]
+    invariant every changes: List<Change> {
+      if records(lines, changes) and are_accepted(changes) {
+        model_of(fake.snapshot).is_same(after_changes(changes[..min(line_number, changes.size)]))
+      }
+    }
+
     line_number += 1
     if line.is_empty() { continue }
     change = json.decode_saved<Change>(line) catch _ { fail Damaged { line_number } }

@@ -1,5 +1,5 @@
 import system { FakeDisk }
-import ./accounts { Accounts }
+import ./accounts { Accounts, Contact, Grant }
 
 with Fs, Disk, FileInfo, FileControl = FakeDisk.new()
 
@@ -28,6 +28,21 @@ test "a change is kept, and a refused one isn't" {
   expect apply_to("ldap", :create_group("ops")) == :refused(:already_there)
   expect io.read_text(file_in("ldap")) == ops_line
   expect read("ldap") == with_groups(["ops"])
+}
+
+test "any name and resource read back as they were saved" (full_name: Text, resource: Text) {
+  contact = Contact { email: "zoë@example.com", full_name }
+  grant = Grant { role: "admin", resource: :outside(resource), group: "ops" }
+  changes: List<Change> = [
+    :create_user("zoe", contact),
+    :create_group("ops"),
+    :create_role("admin"),
+    :grant(grant),
+  ]
+  for change in changes { expect apply_to("ldap", change) == :done }
+
+  saved = read("ldap") else panic("it was just made")
+  expect saved.accounts.users["zoe"] == contact and saved.accounts.grants == Set.of([grant])
 }
 
 test "a line that a crash tore is left out" {

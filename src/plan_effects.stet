@@ -26,6 +26,17 @@ pub spec fn model_of(snapshot: Snapshot) -> Model {
   }
 }
 
+pub spec fn Model.empty() -> Model {
+  Model {
+    users: SpecMap(),
+    groups: SpecSet(),
+    roles: SpecSet(),
+    members: SpecSet(),
+    grants: SpecSet(),
+    awaiting_welcome: SpecSet(),
+  }
+}
+
 pub spec fn Model.is_same(self, other: Model) -> Bool {
   (every name: Name { @users.get(name) == other.users.get(name) })
     and (every name: Name { @groups.has(name) == other.groups.has(name) })
@@ -35,6 +46,21 @@ pub spec fn Model.is_same(self, other: Model) -> Bool {
     and (every name: Name {
       @awaiting_welcome.has(name) == other.awaiting_welcome.has(name)
     })
+}
+
+pub proof fn equal_snapshots(a: Snapshot, b: Snapshot) {
+  require a == b
+  claim model_of(a).is_same(model_of(b))
+
+  prove every name: Name { a.accounts.users.get(name) == b.accounts.users.get(name) }
+  prove every name: Name { a.accounts.groups.has(name) == b.accounts.groups.has(name) }
+  prove every name: Name { a.accounts.roles.has(name) == b.accounts.roles.has(name) }
+  prove every member: Member {
+    a.accounts.members.has(member) == b.accounts.members.has(member)
+  }
+
+  prove every grant: Grant { a.accounts.grants.has(grant) == b.accounts.grants.has(grant) }
+  prove every name: Name { a.awaiting_welcome.has(name) == b.awaiting_welcome.has(name) }
 }
 
 pub spec fn Model.after_step(self, step: Step) -> Model {

@@ -1,0 +1,84 @@
+// What a journal's text means, in the terms that the journal's claims use. None of this is
+// compiled.
+import json
+import ./directory { Change }
+import ./plan_effects { Model }
+
+// The text has a line for each of these changes, and nothing else.
+pub spec fn records(text: [u8], changes: [Change]) -> Bool {
+  lines = text.parts('\n')
+  lines.size == changes.size + 1
+    and lines[changes.size].is_empty()
+    and every at, change in changes { json.spells(lines[at], change) }
+}
+
+// The directory that these changes make of an empty one.
+pub spec fn after_changes(changes: [Change]) -> Model {
+  last_change = changes.last() else return Model.empty()
+  after_changes(changes[..changes.size - 1]).after_step(:change(last_change))
+}
+
+pub spec fn are_accepted(changes: [Change]) -> Bool {
+  every at, change in changes { after_changes(changes[..at]).accepts(:change(change)) }
+}
+
+// The file holds a journal of these changes, and then perhaps part of a line that a crash cut
+// short.
+pub spec fn holds_journal(contents: [u8], changes: [Change]) -> Bool {
+  records(contents[..end_of_last_line(contents)], changes) and are_accepted(changes)
+}
+
+pub spec fn end_of_last_line(contents: [u8]) -> Int {
+  claim 0 <= result <= contents.size
+
+  if contents.find_last_where(byte => byte == '\n') is some(at) { at + 1 } else { 0 }
+}
+
+pub proof fn has_no_zeros(text: [u8], changes: [Change]) {
+  require records(text, changes)
+  claim not text.has(0)
+
+  lines = text.parts('\n')
+  prove every at, change in changes { not lines[at].has(0) } by { is_one_line(lines[at], change) }
+  prove every line in lines { not line.has(0) }
+  parts_hold_every_byte(text)
+}
+
+proof fn parts_hold_every_byte(text: [u8]) {
+  require every line in text.parts('\n') { not line.has(0) }
+  claim not text.has(0)
+
+  end = text.find_or_end('\n')
+  prove text.parts('\n')[0] == text[..end]
+  if end < text.size { parts_hold_every_byte(text[end + 1..]) }
+}
+
+proof fn is_one_line(line: [u8], change: Change) {
+  require json.spells(line, change)
+  claim not line.has('\n') and not line.has(0)
+  claim not line.is_empty() by { prove not json.means([], change) }
+}
+
+proof fn ends_with_a_newline(text: [u8]) {
+  claim if text.parts('\n').last() is some(last_line) and last_line.is_empty() {
+    text.is_empty() or text[text.size - 1] == '\n'
+  }
+}
+
+// Adding the line that `Journal.apply` writes keeps the earlier changes, and records one more.
+pub proof fn adding_a_line(text: [u8], changes: [Change], line: [u8], change: Change) {
+  require records(text, changes), json.spells(line, change)
+  claim records(text + line + "\n", changes + [change])
+
+  is_one_line(line, change)
+  ends_with_a_newline(text)
+  parts_join(line, '\n', [])
+  if not text.is_empty() {
+    start = text[..text.size - 1]
+    prove text == start + ['\n'] + []
+    prove text + line + "\n" == start + ['\n'] + (line + ['\n'] + [])
+    parts_join(start, '\n', [])
+    parts_join(start, '\n', line + ['\n'] + [])
+    prove (text + line + "\n").parts('\n') == start.parts('\n') + [line] + [[]]
+  }
+}
