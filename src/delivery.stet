@@ -11,6 +11,17 @@ pub type Delivery = outbox(folder: Path) | relay(mail.Relay)
 
 pub Delivery is Mailer {
   fn send(self, message: smtp.Mail) -> Mailer.send {
+    // The message is handed on once, as it is, and only counts as sent if that worked.
+    claim mail.send.calls.size + io.save_private.calls.size <= 1
+    claim before mail.send(_, handed_on, _) { identical(handed_on, message) }
+    claim before io.save_private(_, saved) {
+      any smtp.Mail.write(written, _, _, text) returned _ {
+        identical(written, message) and saved == text
+      }
+    }
+
+    claim (result is :sent) == (mail.send returned :accepted(_) or io.save_private returned _)
+
     match self {
       :outbox(folder) => save_in_outbox(folder, message)
       :relay(relay) => send_to_relay(relay, message)

@@ -14,6 +14,27 @@ sealed Hidden
 // It can't be copied, printed or dropped, and only `send_welcome` can finish it. So every password
 // that's generated reaches that step exactly once.
 pub unique type TemporaryPassword { text: Hidden<Text>, pub readonly hash: Text } must finish
+  claim unsealed(@text).size == 20
+  claim @hash == "sha256:" + codec.hex_of(sha256.sha256_of(unsealed(@text)))
+
+// This is a function so that claims can call it, since they can't open a seal themselves.
+fn unsealed(text: Hidden<Text>) -> Str { reveal text }
+
+// The message goes to this contact and nobody else, and gives them this user name and password.
+pub spec fn is_welcome(
+  message: smtp.Mail,
+  user: Name,
+  contact: Contact,
+  password: TemporaryPassword,
+) -> Bool {
+  message.to.size == 1
+    and message.to[0].address.as_str() == contact.email
+    and message.cc.is_empty()
+    and message.bcc.is_empty()
+    and message.text.contains(
+      "\nUser name: {user}\nTemporary password: {unsealed(password.text)}\n"
+    )
+}
 
 // This leaves out the characters that are easily taken for each other, such as O and 0.
 const alphabet = "ABCDEFGHJKLMNPQRSTUVWXYZabcdefghijkmnpqrstuvwxyz23456789"
@@ -34,6 +55,8 @@ pub fn send_welcome(
   contact: Contact,
   take password: TemporaryPassword,
 ) -> Mailer.send {
+  claim before Mailer.send(message) { is_welcome(message, user, contact, password) }
+
   TemporaryPassword { text, hash: _ } = take password
   address = smtp.Address.parse_international(contact.email) else panic("an Email is an address")
   greeted = if contact.full_name.is_empty() { user } else { contact.full_name }
@@ -47,7 +70,7 @@ pub fn send_welcome(
       Welcome! An account has been created for you.
 
       User name: {user}
-      Temporary password: {reveal text}
+      Temporary password: {unsealed(text)}
 
       Please change the password when you first sign in.
       If you get more than one of these messages, use the newest.

@@ -35,6 +35,9 @@ data Stop { exit_code: u8, message: Text }
 
 fn cannot_start(message: Str) -> Stop { Stop { exit_code: 2, message } }
 
+// Only the mail-out step opens a password.
+claim never uses mail_out.unsealed except [mail_out.send_welcome]
+
 fn main() -> u8 {
   options = cli.read<Options>("provision") catch e { return cli.report(e) }
   reconcile(options) catch stop {

@@ -50,6 +50,26 @@ fn run_step(step: Step, sender: smtp.Address) {
 
   claim before Directory.apply(_) { step is :change(_) or Mailer.send returned :sent }
 
+  // The password goes to the step's user alone.
+  claim before Mailer.send(message) {
+    step is :welcome(user, contact)
+      and message.sender.address == sender
+      and any mail_out.generate_password() returned password {
+        mail_out.is_welcome(message, user, contact, password)
+      }
+  }
+
+  // The only change that a welcome makes is to give that user the hash of that password.
+  claim Directory.apply.calls.size <= 1
+  claim not Mailer.send returned :sent or Directory.apply called
+  claim before Directory.apply(change) {
+    if step is :welcome(user, _) {
+      any mail_out.generate_password() returned password {
+        change == :set_password(user, password.hash)
+      }
+    }
+  }
+
   match step {
     :change(change) => change_directory(change)
     :welcome(user, contact) => welcome(user, contact, sender)
