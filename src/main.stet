@@ -9,6 +9,7 @@ import ./delivery { Delivery }
 import ./directory { Directory, Snapshot }
 import ./journal
 import ./mail_out { Mailer }
+import ./plan_effects { model_of }
 import ./planner { Step }
 import ./runner
 
@@ -38,6 +39,15 @@ fn cannot_start(message: Str) -> Stop { Stop { exit_code: 2, message } }
 // Only the mail-out step opens a password.
 claim never uses mail_out.unsealed except [mail_out.send_welcome]
 
+// Nothing else in the program reads or changes anything, and it runs once, on the command line.
+claim never uses files except [reconcile]
+claim never uses network except [reconcile]
+
+claim before reconcile(options) {
+  reconcile never called
+    and any cli.read<Options>(_, _, _, _, _) returned given { identical(given, options) }
+}
+
 fn main() -> u8 {
   options = cli.read<Options>("provision") catch e { return cli.report(e) }
   reconcile(options) catch stop {
@@ -51,12 +61,50 @@ spec fn may_go_ahead(options: Options) -> Bool {
   not options.dry_run and (options.yes or confirm returned true)
 }
 
+// These steps are the plan, and they've been printed in full.
+spec fn is_printed_plan(steps: [Step]) -> Bool {
+  planner.plan returned steps and print_plan(steps) returned _
+}
+
 fn reconcile(options: Options) {
   // Nothing is changed or mailed in a dry run, or before the plan has been confirmed.
   claim before open_unchanged(_, _) { may_go_ahead(options) }
   claim before carry_out(_, _) { may_go_ahead(options) }
   claim never uses files except [files.read, journal.read, open_unchanged, carry_out]
   claim never uses network except [carry_out]
+
+  // There's one plan, which is made from the file and the directory that the options name.
+  claim planner.plan.calls.size <= 1
+  claim before planner.plan(current, wanted) {
+    (any read_wanted(file) returned found {
+      file == options.file.path() and identical(found, wanted)
+    })
+      and any read_current(folder) returned found {
+        folder == options.directory.path() and identical(found, current)
+      }
+  }
+
+  // That plan is the only one that's printed, and it's printed before the question is asked.
+  claim before print_plan(steps) { planner.plan returned steps }
+  claim before confirm() { print_plan returned _ }
+
+  // It's carried out once, on that same directory, which still holds what the plan was made from.
+  claim before carry_out(steps, _) { is_printed_plan(steps) and carry_out never called }
+  claim before carry_out(_, _) {
+    any planner.plan(current, _) returned _ {
+      any open_unchanged(folder, planned_from) returned _ {
+        folder == options.directory.path() and identical(planned_from, current)
+      }
+    }
+  }
+
+  // Success means that the plan was carried out, unless it was empty or this is a dry run.
+  claim if succeeds {
+    any planner.plan(_, _) returned steps {
+      steps.is_empty()
+        or if options.dry_run { print_plan(steps) returned _ } else { carry_out(steps) returned _ }
+    }
+  }
 
   wanted = read_wanted(options.file.path())
   current = read_current(options.directory.path())
@@ -80,11 +128,30 @@ fn reconcile(options: Options) {
 }
 
 fn read_wanted(file: Path) -> Accounts {
+  claim if succeeds {
+    any io.read_text(path, _) returned text {
+      path == file and any accounts_file.parse(parsed) returned wanted {
+        parsed == text and identical(wanted, result)
+      }
+    }
+  }
+
   text = io.read_text(file) catch e { fail cannot_start("{e}") }
   accounts_file.parse(text) catch mistake { fail cannot_start(mistake.describe()) }
 }
 
 fn read_current(folder: Path) -> Snapshot {
+  claim if succeeds {
+    any journal.read(path) returned found {
+      path == folder
+        and if found is some(snapshot) {
+          identical(result, snapshot)
+        } else {
+          result == Snapshot {}
+        }
+    }
+  }
+
   found = journal.read(folder) catch e { fail cannot_start("can't read the directory: {e}") }
   if found is some(snapshot) { return snapshot }
 
@@ -104,6 +171,12 @@ fn choose_mailer(options: Options) -> Delivery {
 }
 
 fn confirm() -> Bool {
+  claim if succeeds {
+    result == any io.read_stdin_line(_) returned answer {
+      answer is some(line) and line.trim().equals_no_case_ascii("yes")
+    }
+  }
+
   print("Type yes to carry out this plan.")
   answer = io.read_stdin_line(1024) catch e { fail cannot_start("can't read the answer: {e}") }
   answer is some(line) and line.trim().equals_no_case_ascii("yes")
@@ -112,6 +185,11 @@ fn confirm() -> Bool {
 // The directory isn't locked while the administrator reads the plan, so another run may have
 // changed it. The plan that they confirmed would then be the wrong one.
 fn open_unchanged(folder: Path, planned_from: Snapshot) -> journal.Journal {
+  claim before journal.open(path) { path == folder }
+  claim if succeeds {
+    journal.open returned _ and result.model().is_same(model_of(planned_from))
+  }
+
   opened = journal.open(folder) catch e { fail cannot_start("can't open the directory: {e}") }
   if not opened.holds(planned_from) {
     fail cannot_start("the directory has changed since the plan was made, so run this again")
@@ -121,6 +199,18 @@ fn open_unchanged(folder: Path, planned_from: Snapshot) -> journal.Journal {
 }
 
 fn carry_out(steps: [Step], sender: smtp.Address) {
+  // It runs these steps and no others, in order, and succeeds only if they all ran.
+  claim before runner.run_step(step, _) {
+    steps.get(runner.run_step.calls.size) == step and runner.run_step never failed
+  }
+
+  claim if succeeds {
+    runner.run_step.calls.size == steps.size and runner.run_step never failed
+  }
+
+  claim never uses Directory.apply except [runner.run_step]
+  claim never uses Mailer.send except [runner.run_step]
+
   outcome = runner.run(steps, sender, index => {
     print("Done: {numbered(steps, index)}") catch stop {
       fail Stop { ..stop, message: "{stop.message}. The last step that ran was {index + 1}." }
@@ -138,6 +228,14 @@ fn carry_out(steps: [Step], sender: smtp.Address) {
 }
 
 fn print_plan(steps: [Step]) {
+  // After its heading, it has a line for each step, in order.
+  claim before print(line) {
+    number = print.calls.size
+    number == 0 or (steps.get(number - 1) is some(step) and line == "  {number}. {step.describe()}")
+  }
+
+  claim if succeeds { print.calls.size == steps.size + 1 and print never failed }
+
   print("Plan: {steps.size.with_noun("step", "steps")}")
   for index in 0..steps.size { print("  {numbered(steps, index)}") }
 }
@@ -146,6 +244,8 @@ fn numbered(steps: [Step], index: Int) -> Text { "{index + 1}. {steps[index].des
 
 // Each line is written at once, so that the report is up to date if the run is killed.
 fn print(line: Str) {
+  claim if succeeds { io.printed() == "{line}\n" }
+
   io.write_stdout("{line}\n") catch e {
     fail Stop { exit_code: 3, message: "stopped, because output was lost: {e}" }
   }
