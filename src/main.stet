@@ -32,7 +32,8 @@ Options is cli.Cli {
 }
 
 // Ends the command early, with a message for the administrator.
-data Stop { exit_code: u8, message: Text }
+data Stop { exit_code: FailureCode, message: Text }
+type FailureCode = u8 where it != 0
 
 fn cannot_start(message: Str) -> Stop { Stop { exit_code: 2, message } }
 
@@ -49,6 +50,8 @@ claim before reconcile(options) {
 }
 
 fn main() -> u8 {
+  claim if reconcile failed { result != 0 }
+
   options = cli.read<Options>("provision") catch e { return cli.report(e) }
   reconcile(options) catch stop {
     return io.report(stop.exit_code, "provision: {system.unquoted_line(stop.message)}")
@@ -198,6 +201,22 @@ fn open_unchanged(folder: Path, planned_from: Snapshot) -> journal.Journal {
   opened
 }
 
+table Status | label: Str {
+  done       | "Done"
+  failed     | "Failed"
+  not_run    | "Not run"
+}
+
+// Whether this has become of the step at `index`. Only the last one that was tried can have failed.
+spec fn has_status(index: Int, status: Status) -> Bool {
+  tried = runner.run_step.calls.size
+  match status {
+    :done => index < tried and runner.run_step never failed
+    :failed => index == tried - 1 and runner.run_step failed
+    :not_run => index >= tried and runner.run_step failed
+  }
+}
+
 fn carry_out(steps: [Step], sender: smtp.Address) {
   // It runs these steps and no others, in order, and succeeds only if they all ran.
   claim before runner.run_step(step, _) {
@@ -211,20 +230,40 @@ fn carry_out(steps: [Step], sender: smtp.Address) {
   claim never uses Directory.apply except [runner.run_step]
   claim never uses Mailer.send except [runner.run_step]
 
+  // The report has a line for each step, in order, which says what became of it.
+  claim before report(status, index, step) {
+    index == report.calls.size and steps.get(index) == step and has_status(index, status)
+  }
+
+  // Each step is reported before the next one starts, and only lost output cuts the report short.
+  claim before runner.run_step(_, _) {
+    report.calls.size == runner.run_step.calls.size and report never failed
+  }
+
+  claim report failed or report.calls.size == steps.size
+
   outcome = runner.run(steps, sender, index => {
-    print("Done: {numbered(steps, index)}") catch stop {
+    report(:done, index, steps[index]) catch stop {
       fail Stop { ..stop, message: "{stop.message}. The last step that ran was {index + 1}." }
     }
   })
 
   stopped = outcome else return print("The directory now matches the file.")
-  print("Failed: {numbered(steps, stopped.index)}")
-  for index in stopped.index + 1..steps.size { print("Not run: {numbered(steps, index)}") }
+  report(:failed, stopped.index, steps[stopped.index])
+  for index in stopped.index + 1..steps.size { report(:not_run, index, steps[index]) }
 
   fail Stop {
     exit_code: 1,
     message: "step {stopped.index + 1} failed: {stopped.reason}. Run this again to do the rest.",
   }
+}
+
+fn report(status: Status, index: Int, step: Step) {
+  claim if succeeds {
+    io.printed() == "{status.label}: {index + 1}. {step.describe()}\n"
+  }
+
+  print("{status.label}: {numbered(index, step)}")
 }
 
 fn print_plan(steps: [Step]) {
@@ -237,10 +276,10 @@ fn print_plan(steps: [Step]) {
   claim if succeeds { print.calls.size == steps.size + 1 and print never failed }
 
   print("Plan: {steps.size.with_noun("step", "steps")}")
-  for index in 0..steps.size { print("  {numbered(steps, index)}") }
+  for index, step in steps { print("  {numbered(index, step)}") }
 }
 
-fn numbered(steps: [Step], index: Int) -> Text { "{index + 1}. {steps[index].describe()}" }
+fn numbered(index: Int, step: Step) -> Text { "{index + 1}. {step.describe()}" }
 
 // Each line is written at once, so that the report is up to date if the run is killed.
 fn print(line: Str) {

@@ -162,6 +162,22 @@ test "a plan that has gone stale at the prompt isn't carried out" with scenarios
   })
 }
 
+test "a file that's edited at the prompt doesn't change the plan that runs" with scenarios {
+  with_machine(() => {
+    write_file("accounts", ann_in_ops)
+    waiting = start_command(command)
+    expect becomes_true(1s, () => waiting.stdout().contains("Type yes"))
+    write_file("accounts", "group dev\n")
+
+    waiting.type_text("yes\n")
+    expect waiting.wait_for_exit(1m) == 0
+    expect steps_in(waiting.stdout(), "Done: ") == steps_in(waiting.stdout(), "  ")
+
+    write_file("accounts", ann_in_ops)
+    expect run_command(command) == CommandResult { stdout: nothing_to_do }
+  })
+}
+
 const relay_command = "accounts --directory ldap --from it@example.com --yes"
 
 fn with_relay(scene: fn()) {
