@@ -22,6 +22,13 @@ pub Delivery is Mailer {
 
     claim (result is :sent) == (mail.send returned :accepted(_) or io.save_private returned _)
 
+    // It's always tried, unless it can't be written or the outbox can't be made.
+    claim if self is :relay(_) {
+      mail.send called
+    } else {
+      io.save_private called or smtp.Mail.write failed or io.make_private_folders failed
+    }
+
     match self {
       :outbox(folder) => save_in_outbox(folder, message)
       :relay(relay) => send_to_relay(relay, message)

@@ -49,6 +49,17 @@ pub fn FakeDirectory.make(edit self, change: Change) {
 
   claim if fails { identical(self, old self) }
 
+  // A user's password changes only when it's set for that user, or they're deleted.
+  claim every user: Name {
+    if succeeds {
+      @password_hashes.get(user) == match change {
+        :set_password(name, hash) if name == user => some(hash)
+        :delete_user(name) if name == user => none
+        else => (old @password_hashes).get(user)
+      }
+    }
+  }
+
   match change {
     :revoke(grant) => {
       if not @snapshot.accounts.grants.swap_remove(grant) { fail Refusal.not_there }

@@ -88,6 +88,7 @@ pub fn open(folder: Path) -> Journal {
 pub spec fn Journal.model(self) -> Model { model_of(@fake.snapshot) }
 
 pub fn Journal.holds(self, snapshot: Snapshot) -> Bool {
+  claim if identical(@fake.snapshot, snapshot) { result }
   claim if result { @model().is_same(model_of(snapshot)) } by {
     equal_snapshots(@fake.snapshot, snapshot)
   }

@@ -50,7 +50,9 @@ claim before reconcile(options) {
 }
 
 fn main() -> u8 {
+  claim reconcile called or cli.read<Options> failed
   claim if reconcile failed { result != 0 }
+  claim if reconcile returned _ { result == 0 }
 
   options = cli.read<Options>("provision") catch e { return cli.report(e) }
   reconcile(options) catch stop {
@@ -99,6 +101,13 @@ fn reconcile(options: Options) {
         folder == options.directory.path() and identical(planned_from, current)
       }
     }
+  }
+
+  // The changes go to the journal that was opened, and the mail to the sender that was chosen.
+  claim journal.open.calls.size <= 1
+  claim before journal.Journal.apply(_, _) { open_unchanged returned _ }
+  claim before delivery.Delivery.send(mailer, _) {
+    any choose_mailer(_) returned chosen { identical(chosen, mailer) }
   }
 
   // Success means that the plan was carried out, unless it was empty or this is a dry run.
@@ -174,6 +183,7 @@ fn choose_mailer(options: Options) -> Delivery {
 }
 
 fn confirm() -> Bool {
+  claim if succeeds { io.read_stdin_line.calls.size == 1 }
   claim if succeeds {
     result == any io.read_stdin_line(_) returned answer {
       answer is some(line) and line.trim().equals_no_case_ascii("yes")

@@ -122,7 +122,7 @@ pub spec fn Model.accepts(self, step: Step) -> Bool {
 }
 
 // The directory once these steps have run.
-spec fn after_steps(start: Snapshot, steps: [Step]) -> Model {
+pub spec fn after_steps(start: Snapshot, steps: [Step]) -> Model {
   last_step = steps.last() else return model_of(start)
   after_steps(start, steps[..steps.size - 1]).after_step(last_step)
 }
@@ -212,7 +212,7 @@ proof fn track_welcome(current: Snapshot, wanted: Accounts, steps: [Step], name:
 }
 
 // The directory holds just the wanted accounts, and none of them is owed a welcome.
-spec fn Model.matches(self, wanted: Accounts) -> Bool {
+pub spec fn Model.matches(self, wanted: Accounts) -> Bool {
   (every name: Name { @users.get(name) == wanted.users.get(name) })
     and (every name: Name { @groups.has(name) == wanted.groups.has(name) })
     and (every name: Name { @roles.has(name) == wanted.roles.has(name) })
