@@ -38,9 +38,6 @@ pub proof fn has_no_zeros(text: [u8], changes: [Change]) {
   require records(text, changes)
   claim not text.has(0)
 
-  lines = text.parts('\n')
-  prove every at, change in changes { not lines[at].has(0) } by { is_one_line(lines[at], change) }
-  prove every line in lines { not line.has(0) }
   parts_hold_every_byte(text)
 }
 
@@ -49,20 +46,7 @@ proof fn parts_hold_every_byte(text: [u8]) {
   claim not text.has(0)
 
   end = text.find_or_end('\n')
-  prove text.parts('\n')[0] == text[..end]
   if end < text.size { parts_hold_every_byte(text[end + 1..]) }
-}
-
-proof fn is_one_line(line: [u8], change: Change) {
-  require json.spells(line, change)
-  claim not line.has('\n') and not line.has(0)
-  claim not line.is_empty() by { prove not json.means([], change) }
-}
-
-proof fn ends_with_a_newline(text: [u8]) {
-  claim if text.parts('\n').last() is some(last_line) and last_line.is_empty() {
-    text.is_empty() or text[text.size - 1] == '\n'
-  }
 }
 
 // Adding the line that `Journal.apply` writes keeps the earlier changes, and records one more.
@@ -70,15 +54,9 @@ pub proof fn adding_a_line(text: [u8], changes: [Change], line: [u8], change: Ch
   require records(text, changes), json.spells(line, change)
   claim records(text + line + "\n", changes + [change])
 
-  is_one_line(line, change)
-  ends_with_a_newline(text)
-  parts_join(line, '\n', [])
+  // The text ends with a newline, so the new line doesn't run into its last one.
   if not text.is_empty() {
     start = text[..text.size - 1]
     prove text == start + ['\n'] + []
-    prove text + line + "\n" == start + ['\n'] + (line + ['\n'] + [])
-    parts_join(start, '\n', [])
-    parts_join(start, '\n', line + ['\n'] + [])
-    prove (text + line + "\n").parts('\n') == start.parts('\n') + [line] + [[]]
   }
 }

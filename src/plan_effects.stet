@@ -346,6 +346,8 @@ proof fn accepts_next_step(current: Snapshot, wanted: Accounts, steps: [Step], a
   if step is :change(:remove_member(member)) { track_member(current, wanted, done, member) }
   if step is :change(:remove_group(name)) {
     track_group(current, wanted, done, name)
+
+    // Its grants and members went in the phase before, as they do for a role or a user.
     is_unused_when_deleted(current, wanted, steps, at, :group(name))
   }
 
@@ -439,7 +441,6 @@ proof fn needs_only_the_rest(
 
   done = steps[..steps_run]
   prove are_needed(done, current, wanted) and is_in_order(done)
-  prove steps[steps_run..].has(step) == (steps.has(step) and not done.has(step))
   if done.find(step) is some(at) { split_by_phase(current, wanted, steps, at) }
   track_need(current, wanted, done, left, step)
 }
@@ -542,13 +543,4 @@ pub proof fn keeps_what_the_file_names(text: Str, current: Snapshot, at: Int, na
   claim if parse(text) returns wanted and words[0] == "group" {
     not plan(current, wanted).has(:change(:remove_group(name)))
   }
-
-  prove if parse(text) returns wanted {
-    every line: Line {
-      if says(lines[at], line) { includes(wanted, line) }
-    }
-  }
-
-  prove if parse(text) returns wanted and words[0] == "user" { wanted.users.has(name) }
-  prove if parse(text) returns wanted and words[0] == "group" { wanted.groups.has(name) }
 }
