@@ -45,6 +45,19 @@ pub fn FakeDirectory.make(edit self, change: Change) {
   claim succeeds == model_of(old @snapshot).accepts(:change(change))
   claim if succeeds {
     model_of(@snapshot).is_same(model_of(old @snapshot).after_step(:change(change)))
+  } by {
+    now = model_of(@snapshot)
+    expected = model_of(old @snapshot).after_step(:change(change))
+
+    // Comparing one part at a time is much quicker.
+    prove every name: Name { now.users.get(name) == expected.users.get(name) }
+    prove every name: Name { now.groups.has(name) == expected.groups.has(name) }
+    prove every name: Name { now.roles.has(name) == expected.roles.has(name) }
+    prove every member: Member { now.members.has(member) == expected.members.has(member) }
+    prove every grant: Grant { now.grants.has(grant) == expected.grants.has(grant) }
+    prove every name: Name {
+      now.awaiting_welcome.has(name) == expected.awaiting_welcome.has(name)
+    }
   }
 
   claim if fails { identical(self, old self) }

@@ -1,8 +1,8 @@
 // What steps do to a directory, and proofs of what a plan therefore does. None of this is compiled.
 import ./accounts { Accounts, Contact, Dependency, Grant, Member, Name }
-import ./accounts_file { Line, parse }
+import ./accounts_file { parse }
 import ./directory { Change, Snapshot }
-import ./file_rules { includes, says, words_in }
+import ./file_rules { words_in }
 import ./plan_rules { has_no_repeats, is_in_order, is_needed, phase }
 import ./planner { Step, plan }
 
