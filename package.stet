@@ -6,6 +6,7 @@ limits src/main.stet
   may edit $--directory, $--outbox
   may connect to $SMTP
 
-  // Only the mail-out step hands a message to the mail sender, and only main prints.
+  // Only the mail-out step hands a message to the mail sender, and only main prints or logs.
   only src/mail_out may use src/mail_out.Mailer.send
-  only src/main may use Stdout, Stderr
+  only src/main may use Stdout, Stderr, Log except LogLine
+  only src/main, src/journal may use LogLine

@@ -57,6 +57,11 @@ pub fn send_welcome(
 ) -> Mailer.send {
   claim before Mailer.send(message) { is_welcome(message, user, contact, password) }
 
+  // The password leaves in that message and no other way, so it can't be added to the answer.
+  claim Mailer.send returned result
+  claim never uses files except [Mailer.send]
+  claim never uses network except [Mailer.send]
+
   TemporaryPassword { text, hash: _ } = take password
   address = smtp.Address.parse_international(contact.email) else panic("an Email is an address")
   greeted = if contact.full_name.is_empty() { user } else { contact.full_name }

@@ -279,6 +279,22 @@ test "whatever fails, a rerun finishes the job and repeats no step that ran" wit
   })
 }
 
+test "whatever fails, a password only works if its message is safe in the outbox" with scenarios {
+  with_machine(() => {
+    write_file("accounts", "user ann ann@example.com\n")
+    first = simulate(() => run_command("{command} --yes"))
+    expect not (first.stdout + first.stderr).contains("Temporary password")
+
+    power_loss()
+    saved = read_file("ldap/journal.jsonl") else ""
+    if saved.contains("set_password") { expect count_files_containing("Temporary password") == 1 }
+
+    expect run_command("{command} --yes").exit_code == 0
+    expect run_command(command) == CommandResult { stdout: nothing_to_do }
+    expect count_files_containing("Temporary password") >= 1
+  })
+}
+
 test "two administrators who run at once don't repeat each other's steps" with scenarios {
   with_relay(() => {
     prepare_reorganization()
