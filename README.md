@@ -48,27 +48,60 @@ then reports each step as `Done`, `Failed` or `Not run`. After a failure, run it
 | 4 | The plan wasn't confirmed |
 
 ## What's proved
-For any directory, and any file that's accepted:
-- Making a plan's changes yields the wanted accounts, and planning again then yields no steps. A
-  change that the fake directory accepts does just what this proof assumes. That it accepts every
-  step of a plan is only tested.
-- A plan removes a group only after every grant that depends on it, and adds a user to a group only
-  after both exist.
-- No plan deletes a user or a group that's still wanted.
-- Wherever a plan stops, nobody holds a role that they neither had before nor are meant to have.
-- Steps are tried in the plan's order, and none is tried after a failure.
-- A welcome step makes one password and hands the mail sender one message. It changes the directory
-  only once that message has been sent.
-- No step runs in a dry run, or without `--yes` or a confirmation.
+**The file**
+- The wanted accounts are all that the file's lines say, and nothing else. No line is skipped, and a
+  file with no mistake is accepted. The libraries decide what's a line, a word or an email address.
+- If a line starts with `user NAME` or `group NAME`, the plan doesn't delete that user or group.
 
-The compiler checks that a temporary password can't be copied, printed or dropped, and that only the
-mail-out step can open it.
+**The plan,** for any directory and any file that's accepted
+- The directory accepts each step when its turn comes. It then holds the wanted accounts, and
+  planning again yields no steps.
+- A group is removed only after every grant that depends on it, and a user is added to a group only
+  after both exist.
+- Wherever a plan stops, nobody holds a role that they neither had before nor are meant to have.
+- Wherever a plan stops, the next plan for the same file has all the steps that didn't run, and no
+  others. A step that's reported as `Failed` counts as run if the directory made its change.
+
+**A run**
+- It makes one plan, from the file and the directory that the command line names. The steps that
+  run are that plan's, and they're all printed before it asks you or runs any.
+- No step runs in a dry run, or without `--yes` or the answer `yes`.
+- Steps are tried in order, and none is tried after a failure. Each is truly reported as `Done`,
+  `Failed` or `Not run`, unless the output is lost or the run is killed.
+- Exit code 0 means that every step ran, unless it was a dry run or `--help`.
+
+**A welcome**
+- It makes one password, and hands the mail sender one message. That's addressed to the step's user
+  alone, and has their user name and that password.
+- Only once the relay has accepted it, or it's saved in the outbox, does the directory get a change.
+  That gives the same user the hash of the same password, and changes nobody else's.
+
+**The directory**
+- It never holds a membership or a grant whose user, group or role is missing.
+- A change is only done once its line has been added to the journal and synced. A refused one changes
+  nothing.
+- A journal of accepted changes reads back as the directory that they made, even if part of a line
+  follows them. Only a missing folder or journal is taken for a directory that isn't there.
+
+The compiler checks that a temporary password can't be copied, printed or dropped, that only the
+mail-out step opens it, and that none of this program's modules but main prints or logs.
+
+### Where the proofs stop
+- One proof says which changes a run asks the directory for, and another what the journal does when
+  it's asked for those (src/whole_plan.stet). That they fit together in the command is only tested.
+- Writing a journal's line and reading a journal are proved apart. That the disk gives back what was
+  written is only tested.
+- That the directory hasn't changed since the plan was made is checked on every run, before the
+  first step. That the lock then keeps other runs out is only tested.
+- The proofs rely on the claims of Stet's libraries, and don't rule out a panic.
 
 ## What's only tested
-- Reading the file's lines and the answer at the prompt, and the wording of the plan and the report.
-- That the message goes to the right person with the password that works, and that the mail senders
-  keep it out of logs and errors, even if a relay quotes it back.
-- Saving the directory, and picking up after a failure, a kill, a power cut or a failing disk.
+- The words that describe a step or a mistake, the line that a mistake is reported on, and which
+  nonzero exit code a failure gets.
+- That passwords are random, that a message is delivered, and that the mail senders and their
+  library keep the password out of logs and errors, even if a relay quotes it back.
+- Refusing a damaged journal or a file with control characters.
+- Picking up after a kill, a power cut or a failing disk.
 - Two runs at once.
 - Nothing tests TLS or a login against a real relay.
 
