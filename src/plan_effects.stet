@@ -341,7 +341,6 @@ proof fn accepts_next_step(current: Snapshot, wanted: Accounts, steps: [Step], a
   split_by_phase(current, wanted, steps, at)
   done = steps[..at]
   step = steps[at]
-  prove not done.has(step)
   if step is :change(:revoke(grant)) { track_grant(current, wanted, done, grant) }
   if step is :change(:remove_member(member)) { track_member(current, wanted, done, member) }
   if step is :change(:remove_group(name)) {
