@@ -68,7 +68,7 @@ then reports each step as `Done`, `Failed` or `Not run`. After a failure, run it
 - No step runs in a dry run, or without `--yes` or the answer `yes`.
 - Steps are tried in order, and none is tried after a failure. Each is truly reported as `Done`,
   `Failed` or `Not run`, unless the output is lost or the run is killed.
-- Exit code 0 means that every step ran, unless it was a dry run or `--help`.
+- Once the command line is accepted, exit code 0 means that every step ran, or it was a dry run.
 
 **A welcome**
 - It makes one password, and hands the mail sender one message. That's addressed to the step's user
@@ -96,8 +96,8 @@ mail-out step opens it, and that none of this program's modules but main prints 
 - The proofs rely on the claims of Stet's libraries, and don't rule out a panic.
 
 ## What's only tested
-- The words that describe a step or a mistake, the line that a mistake is reported on, and which
-  nonzero exit code a failure gets.
+- The wording of the plan, the report and the errors, the line that a mistake is reported on, and
+  which nonzero exit code a failure gets.
 - That passwords are random, that a message is delivered, and that the mail senders and their
   library keep the password out of logs and errors, even if a relay quotes it back.
 - Refusing a damaged journal or a file with control characters.

@@ -198,6 +198,7 @@ fn confirm() -> Bool {
 // The directory isn't locked while the administrator reads the plan, so another run may have
 // changed it. The plan that they confirmed would then be the wrong one.
 fn open_unchanged(folder: Path, planned_from: Snapshot) -> journal.Journal {
+  claim never uses files except [journal.open]
   claim before journal.open(path) { path == folder }
   claim if succeeds {
     journal.open returned _ and result.model().is_same(model_of(planned_from))
@@ -239,6 +240,8 @@ fn carry_out(steps: [Step], sender: smtp.Address) {
 
   claim never uses Directory.apply except [runner.run_step]
   claim never uses Mailer.send except [runner.run_step]
+  claim never uses files except [runner.run_step]
+  claim never uses network except [runner.run_step]
 
   // The report has a line for each step, in order, which says what became of it.
   claim before report(status, index, step) {
