@@ -34,6 +34,21 @@ test "a damaged directory isn't taken for an empty one" with scenarios {
   })
 }
 
+test "a directory whose last block is zeroed is refused, and resets no password" with scenarios {
+  with_machine(() => {
+    write_file("accounts", List.filled_by(12, n => "user u{n} u{n}@example.com\n").join(""))
+    expect run_command("{command} --yes").exit_code == 0
+
+    saved = read_file("ldap/journal.jsonl") else panic("it was just made")
+    damaged = saved[..saved.size - 1024] + "\u{0}".repeat(1024)
+    write_file("ldap/journal.jsonl", damaged)
+    expect run_command("{command} --yes")
+      == refused("can't read the directory: line 14 of journal.jsonl is damaged")
+    expect read_file("ldap/journal.jsonl") == damaged
+    expect count_files_containing("Temporary password") == 12
+  })
+}
+
 test "a dry run prints the plan, and touches nothing" with scenarios {
   with_machine(() => {
     write_file("accounts", "group ops\n")
