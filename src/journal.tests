@@ -13,7 +13,7 @@ fn apply_to(folder: Path, change: Change) -> Directory.apply {
   with Directory = open(folder) { Directory.apply(change) }
 }
 
-fn write_journal(contents: Str) {
+fn write_journal(contents: [u8]) {
   io.make_private_folders("ldap")
   io.save(file_in("ldap"), contents)
 }
@@ -59,4 +59,43 @@ test "a damaged journal is refused, and left as it is" {
   expect read("ldap") fails Damaged { line_number: 2 }
   expect open("ldap") fails Damaged { line_number: 2 }
   expect io.read_text(file_in("ldap")) == contents
+}
+
+// This has every kind of change, as a release wrote them.
+const sample = [
+  `{"create_user":["zoe",{"email":"zoe@example.com","full_name":"Zoë Lee"}]}`,
+  `{"create_group":"ops"}`,
+  `{"create_role":"admin"}`,
+  `{"add_member":{"user":"zoe","group":"ops"}}`,
+  `{"grant":{"role":"admin","resource":{"outside":"db"},"group":"ops"}}`,
+  `{"set_password":["zoe","sha256:493bffbf6ff0e4efcdeff1b350ac3116ab209c66671273b37c251f5a0a402df3"]}`,
+  `{"update_user":["zoe",{"email":"zoe@example.org","full_name":""}]}`,
+  `{"revoke":{"role":"admin","resource":{"outside":"db"},"group":"ops"}}`,
+  `{"remove_member":{"user":"zoe","group":"ops"}}`,
+  `{"remove_group":"ops"}`,
+  `{"remove_role":"admin"}`,
+  `{"delete_user":"zoe"}`,
+]
+
+// These are what a failing disk or a bad copy leaves in place of a file's bytes.
+table Filler      | byte: u8 {
+  zeros           | 0
+  ones            | 0xff
+  carriage_return | '\r'
+}
+
+test "damage before the last 256 bytes is refused, wherever it ends" (from: u16, length: u16) {
+  var contents = concat([sample.join("\n"), "\n"])
+  write_journal(contents)
+  expect read("ldap") == Snapshot {}
+
+  start = Int(from) % (contents.size - 256)
+  end = each(start + 1 + Int(length) % (contents.size - start), contents.size - 1, contents.size)
+  filler = each(Filler.all)
+  for at in start..end { contents[at] = filler.byte }
+  write_journal(contents)
+
+  expect read("ldap") fails Damaged { .. }
+  expect open("ldap") fails Damaged { .. }
+  expect io.read(file_in("ldap")) == contents
 }
