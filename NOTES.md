@@ -36,7 +36,8 @@
   changed the directory by then, no step runs.
 - A run waits while another is carrying out its plan, but nobody waits for one that's at the prompt.
 - A folder with no directory in it counts as an empty directory, and the output says so. A damaged
-  directory is refused.
+  directory is refused, unless the damage is all in the journal's last 256 bytes. That may be taken
+  for a line that a crash tore, and then the next plan has those steps again.
 - If a run is killed, the step after the last `Done` may have run too. The next plan shows which.
 - A run with any step to carry out needs `--from`, and a relay or an outbox, even if it sends no mail.
 - A relay has to use TLS, unless it's on this machine and needs no login. `SMTP=log` is refused. Only

@@ -9,6 +9,10 @@ import ./journal_rules {
 }
 import ./plan_effects { Model, equal_snapshots, model_of }
 
+// A longer line is synced a piece at a time, so a crash can only garble this many of the file's
+// last bytes. Nearly every line is shorter.
+const max_unsynced_bytes = 256
+
 pub data Damaged { line_number: Int }
 
 pub Damaged is Shown {
@@ -114,9 +118,28 @@ pub Journal is Directory {
     claim if result is :done { @file.synced_size == @file.size }
 
     @fake.make(change) catch refusal { return :refused(refusal) }
-    @file.add("{json.encode(change)}\n") catch e { return :unavailable("{e}") }
-    @file.sync() catch e { return :unavailable("{e}") }
+    add_durably(edit @file, "{json.encode(change)}\n") catch e { return :unavailable("{e}") }
     :done
+  }
+}
+
+fn add_durably(edit file: io.Appender, line: [u8]) {
+  require not line.is_empty()
+  claim if succeeds {
+    file.added == old file.added + line and file.synced_size == file.size
+  }
+
+  claim succeeds or io.Appender.add failed or io.Appender.sync failed
+
+  var written = 0
+  while written < line.size {
+    invariant file.added == old file.added + line[..written]
+    invariant written == 0 or file.synced_size == file.size
+
+    end = min(written + max_unsynced_bytes, line.size)
+    file.add(line[written..end])
+    file.sync()
+    written = end
   }
 }
 
@@ -124,8 +147,23 @@ fn file_in(folder: Path) -> Path { "{folder}/journal.jsonl" }
 
 fn read_whole_lines(folder: Path) -> List<u8>? {
   var contents = io.read(file_in(folder)) catch io.Error { reason: :missing, .. } { return none }
-  contents.truncate(whole_lines_size(contents))
+  size = whole_lines_size(contents)
+  if not could_be_torn_line(contents[size..]) {
+    fail Damaged { line_number: contents[..size].count(byte => byte == '\n') + 1 }
+  }
+
+  contents.truncate(size)
   contents
+}
+
+// What had been synced of a torn line is intact. Damage that starts any earlier may be hiding
+// changes that were reported as done.
+fn could_be_torn_line(ending: [u8]) -> Bool {
+  if ending.size <= max_unsynced_bytes { return true }
+
+  // A line is a JSON object in UTF-8, with its control characters escaped.
+  synced = ending[..ending.size - max_unsynced_bytes]
+  synced[0] == '{' and synced.all(byte => ' ' <= byte <= 0xf4)
 }
 
 // A crash can leave the last line cut short, or with zeros in it. That change was never reported as

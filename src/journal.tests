@@ -99,3 +99,17 @@ test "damage before the last 256 bytes is refused, wherever it ends" (from: u16,
   expect open("ldap") fails Damaged { .. }
   expect io.read(file_in("ldap")) == contents
 }
+
+test "a power cut while a line of any length is added loses at most that line" {
+  contact = Contact { email: "ann@example.com", full_name: "é".repeat(each(1, 500)) }
+  write_journal(ops_line)
+  with Directory = open("ldap") {
+    Disk.power_loss_after = each(0..12)
+    _ = Directory.apply(:create_user("ann", contact))
+  }
+
+  Disk.restart(each(0..10))
+  saved = read("ldap") else panic("it was synced")
+  expect saved.accounts.groups == Set.of(["ops"])
+  expect saved.accounts.users.get("ann") == contact or Directory.apply never returned :done
+}

@@ -25,7 +25,14 @@ pub spec fn are_accepted(changes: [Change]) -> Bool {
 // The file holds a journal of these changes, and then perhaps part of a line that a crash cut
 // short.
 pub spec fn holds_journal(contents: [u8], changes: [Change]) -> Bool {
-  records(contents[..end_of_last_line(contents)], changes) and are_accepted(changes)
+  end = end_of_last_line(contents)
+  records(contents[..end], changes) and are_accepted(changes) and is_part_of_line(contents[end..])
+}
+
+// The last 256 bytes may be anything, since they may not have been synced.
+spec fn is_part_of_line(text: [u8]) -> Bool {
+  text.size <= 256
+    or (text[0] == '{' and every byte in text[..text.size - 256] { ' ' <= byte <= 0xf4 })
 }
 
 pub spec fn end_of_last_line(contents: [u8]) -> Int {
