@@ -348,3 +348,18 @@ test "a run whose output is lost midway stops, and says how far it got" with sce
     expect run_command("{command} --dry-run").stdout.starts_with("Plan: 3 steps\n  1. create group")
   })
 }
+
+test "a step's failure is told even if its report can't be printed" with scenarios {
+  with_machine(() => {
+    write_file("accounts", "user ann ann@example.com\n")
+    write_file("outbox", "This file is in the folder's way.")
+    expect run_command("{command} --yes").exit_code == 1
+
+    process = start_command(command)
+    expect becomes_true(1s, () => process.stdout().contains("Type yes"))
+    process.close_output()
+    process.type_text("yes\n")
+    expect process.wait_for_exit(1m) == 1
+    expect process.stderr().starts_with("provision: step 1 failed: the message wasn't sent: ")
+  })
+}
