@@ -42,9 +42,9 @@ then reports each step as `Done`, `Failed` or `Not run`. After a failure, run it
 | Exit code | Meaning |
 |-|-|
 | 0 | The plan was carried out, there was nothing to do, or it was a dry run |
-| 1 | A step failed |
+| 1 | A step failed, even if output was then lost too |
 | 2 | No step ran, because of a problem with the options, the file or the directory |
-| 3 | The run stopped because its output couldn't be written |
+| 3 | Output couldn't be written. The error names the last step that ran, if any did |
 | 4 | The plan wasn't confirmed |
 
 ## What's proved

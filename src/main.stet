@@ -256,19 +256,29 @@ fn carry_out(steps: [Step], sender: smtp.Address) {
   claim report failed or report.calls.size == steps.size
 
   outcome = runner.run(steps, sender, index => {
-    report(:done, index, steps[index]) catch stop {
-      fail Stop { ..stop, message: "{stop.message}. The last step that ran was {index + 1}." }
-    }
+    report(:done, index, steps[index]) catch stop { fail stop.after_step(index + 1) }
   })
 
-  stopped = outcome else return print("The directory now matches the file.")
-  report(:failed, stopped.index, steps[stopped.index])
-  for index in stopped.index + 1..steps.size { report(:not_run, index, steps[index]) }
-
-  fail Stop {
-    exit_code: 1,
-    message: "step {stopped.index + 1} failed: {stopped.reason}. Run this again to do the rest.",
+  stopped = outcome else {
+    return print("The directory now matches the file.") catch stop {
+      fail stop.after_step(steps.size)
+    }
   }
+
+  failure = "step {stopped.index + 1} failed: {stopped.reason}. Run this again to do the rest."
+  {
+    report(:failed, stopped.index, steps[stopped.index])
+    for index in stopped.index + 1..steps.size { report(:not_run, index, steps[index]) }
+  } catch stop {
+    fail Stop { exit_code: 1, message: "{failure} The report {stop.message}" }
+  }
+
+  fail Stop { exit_code: 1, message: failure }
+}
+
+// Once output is lost, only the error can say how far the run got.
+fn Stop.after_step(self, number: Int) -> Stop {
+  Stop { ..self, message: "{@message}. The last step that ran was {number}." }
 }
 
 fn report(status: Status, index: Int, step: Step) {
