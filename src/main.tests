@@ -84,6 +84,23 @@ test "a dry run prints the plan, and touches nothing" with scenarios {
   })
 }
 
+test "what the directory holds can't erase or forge a line of the plan" with scenarios {
+  with_machine(() => {
+    write_file("accounts", "group ops\nrole admin\n")
+    saved = [
+      `{"create_group":"ops"}`,
+      `{"create_role":"admin"}`,
+      `{"grant":{"role":"admin","resource":{"outside":"db\u001b[2K\r\n\u202e"},"group":"ops"}}`,
+    ]
+
+    write_file("ldap/journal.jsonl", saved.join("\n") + "\n")
+    step = "1. revoke admin on db\u{fffd}[2K\u{fffd}\u{fffd}\u{fffd} from ops"
+    expect run_command("{command} --yes") == CommandResult {
+      stdout: "Plan: 1 step\n  {step}\nDone: {step}\nThe directory now matches the file.\n",
+    }
+  })
+}
+
 test "a confirmed plan is carried out, and then there's nothing to do" with scenarios {
   with_machine(() => {
     write_file("accounts", ann_in_ops)
