@@ -1,4 +1,5 @@
 // Works out the steps that take a directory to the wanted accounts.
+import printf
 import ./accounts { Accounts, Contact, Name }
 import ./directory { Change, Snapshot }
 import ./plan_rules { has_no_repeats, is_in_order, is_needed, is_whole_phase, phase }
@@ -117,7 +118,8 @@ fn users_only_in(these: Accounts, others: Accounts) -> List<Name> {
 
 pub fn Step.describe(self) -> Text {
   match self {
-    :change(change) => change.describe()
+    // Unlike the file, the directory may hold characters that could hide a step on a terminal.
+    :change(change) => printf.replace_control_chars(change.describe())
     :welcome(name, contact) => "mail {name} a temporary password at {contact.email}"
   }
 }
