@@ -328,6 +328,20 @@ test "whatever fails, a password only works if its message is safe in the outbox
   })
 }
 
+test "once a rerun finds nothing to do, a power cut can't undo a step" with scenarios {
+  with_machine(() => {
+    write_file("accounts", "group ops\nrole admin\ngrant admin on db to ops\n")
+    expect run_command("{command} --yes").exit_code == 0
+
+    write_file("accounts", "group ops\nrole admin\n")
+    scenarios.check_all_or_nothing(
+      "{command} --yes",
+      reads: ["{command} --dry-run"],
+      replay: "crash(Disk.sync_yielding, 4)",
+    )
+  })
+}
+
 test "two administrators who run at once don't repeat each other's steps" with scenarios {
   with_relay(() => {
     prepare_reorganization()
