@@ -328,17 +328,20 @@ test "whatever fails, a password only works if its message is safe in the outbox
   })
 }
 
-test "once a rerun finds nothing to do, a power cut can't undo a step" with scenarios {
+// Each of these is a plan of one step.
+table Edit | before: Str                                       | after: Str {
+  create   | "group ops"                                       | "group ops\nrole admin"
+  revoke   | "group ops\nrole admin\ngrant admin on db to ops" | "group ops\nrole admin"
+}
+
+test "whatever fails, a power cut undoes nothing after a run has exited with 0" with scenarios {
+  change = each(Edit.all)
   with_machine(() => {
-    write_file("accounts", "group ops\nrole admin\ngrant admin on db to ops\n")
+    write_file("accounts", change.before)
     expect run_command("{command} --yes").exit_code == 0
 
-    write_file("accounts", "group ops\nrole admin\n")
-    scenarios.check_all_or_nothing(
-      "{command} --yes",
-      reads: ["{command} --dry-run"],
-      replay: "crash(Disk.sync_yielding, 4)",
-    )
+    write_file("accounts", change.after)
+    scenarios.check_all_or_nothing("{command} --yes", reads: ["{command} --dry-run"])
   })
 }
 
