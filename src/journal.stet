@@ -89,6 +89,14 @@ pub fn open(folder: Path) -> Journal {
   Journal { fake, file: io.open_appender(file_in(folder)), lock }
 }
 
+// A run that was killed may have left its last line unsynced, though it reads back.
+pub fn sync(folder: Path) {
+  claim never uses files except [io.sync]
+  claim if succeeds { io.sync(file_in(folder)) returned _ }
+
+  io.sync(file_in(folder))
+}
+
 pub spec fn Journal.model(self) -> Model { model_of(@fake.snapshot) }
 
 pub fn Journal.holds(self, snapshot: Snapshot) -> Bool {

@@ -75,7 +75,7 @@ fn reconcile(options: Options) {
   // Nothing is changed or mailed in a dry run, or before the plan has been confirmed.
   claim before open_unchanged(_, _) { may_go_ahead(options) }
   claim before carry_out(_, _) { may_go_ahead(options) }
-  claim never uses files except [files.read, journal.read, open_unchanged, carry_out]
+  claim never uses files except [files.read, journal.read, journal.sync, open_unchanged, carry_out]
   claim never uses network except [carry_out]
 
   // There's one plan, which is made from the file and the directory that the options name.
@@ -122,6 +122,12 @@ fn reconcile(options: Options) {
   current = read_current(options.directory.path())
   steps = planner.plan(current, wanted)
   if steps.is_empty() {
+    if not options.dry_run {
+      journal.sync(options.directory.path()) catch e {
+        fail cannot_start("can't sync the directory: {e}")
+      }
+    }
+
     return print("Nothing to do: the directory matches the file.")
   }
 
