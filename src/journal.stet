@@ -215,6 +215,9 @@ fn replay(lines: [u8]) -> FakeDirectory {
 
     line_number += 1
     if line.is_empty() { continue }
+
+    // JSON would take these for padding, and not for damage.
+    if line[..line.size - 1].has('\r') { fail Damaged { line_number } }
     change = json.decode_saved<Change>(line) catch _ { fail Damaged { line_number } }
     fake.make(change) catch _ { fail Damaged { line_number } }
   }

@@ -100,6 +100,14 @@ test "damage before the last 256 bytes is refused, wherever it ends" (from: u16,
   expect io.read(file_in("ldap")) == contents
 }
 
+test "carriage returns that cover a line aren't taken for padding" {
+  write_journal(ops_line.replace("\n", "\r".repeat(300) + "\n"))
+  expect read("ldap") fails Damaged { line_number: 1 }
+
+  write_journal(ops_line.replace("\n", "\r\n"))
+  expect read("ldap") == with_groups(["ops"])
+}
+
 test "a power cut while a line of any length is added loses at most that line" {
   contact = Contact { email: "ann@example.com", full_name: "é".repeat(each(1, 500)) }
   write_journal(ops_line)
