@@ -103,7 +103,7 @@ mail-out step opens it, and that none of this program's modules but main prints 
 - Refusing a damaged journal or a file with control characters.
 - Picking up after a kill, a power cut or a failing disk.
 - Two runs at once.
-- Nothing tests TLS or a login against a real relay.
+- TLS and a login, against a small stand-in for a relay. Nothing tests a real mail server.
 
 With 50,000 users, planning took under a second. Creating them all took 160,001 steps and a little
 over two minutes, since each step waits for the disk.

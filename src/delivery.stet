@@ -76,6 +76,16 @@ fn send_to_relay(relay: mail.Relay, message: smtp.Mail) -> Mailer.send {
 // This leaves out the words of the relay's reply, since they may quote the message.
 fn describe(receipt: mail.Receipt) -> Text {
   if receipt.connect_error is some(reason) { return "can't connect to the relay: {reason}" }
+
+  // The relay answered that all was well, but its list of features lacked one.
+  if receipt.stage is :hello and 200 <= receipt.code <= 299 {
+    if receipt.is_server_fault {
+      return "the relay doesn't offer STARTTLS, or AUTH for the login"
+    }
+
+    return "the relay doesn't offer SMTPUTF8, which an address that isn't ASCII needs"
+  }
+
   answer = if receipt.code == 0 { "no usable answer" } else { "code {receipt.code}" }
   "the relay gave {answer} at the stage '{receipt.stage.name}'"
 }
