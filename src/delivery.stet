@@ -22,6 +22,10 @@ pub Delivery is Mailer {
 
     claim (result is :sent) == (mail.send returned :accepted(_) or io.save_private returned _)
 
+    // No copy of it is written or sent any other way.
+    claim never uses files except [io.make_private_folders, io.save_private]
+    claim never uses network except [mail.send]
+
     // It's always tried, unless it can't be written or the outbox can't be made.
     claim if self is :relay(_) {
       mail.send called

@@ -111,6 +111,8 @@ pub fn Journal.holds(self, snapshot: Snapshot) -> Bool {
 // After `unavailable`, memory may be ahead of the file, so open the journal again before going on.
 pub Journal is Directory {
   fn apply(edit self, change: Change) -> Directory.apply {
+    claim never uses files except [io.Appender.add, io.Appender.sync]
+
     // It refuses just what the proofs about plans expect, and then changes nothing.
     claim (result is :refused(_)) == not (old self).model().accepts(:change(change))
     claim if result is :refused(_) { identical(@fake, old @fake) and io.Appender.add never called }

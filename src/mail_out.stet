@@ -40,7 +40,8 @@ pub spec fn is_welcome(
 const alphabet = "ABCDEFGHJKLMNPQRSTUVWXYZabcdefghijkmnpqrstuvwxyz23456789"
 const password_length = 20
 
-pub fn generate_password() -> TemporaryPassword {
+// It holds the password before it's sealed, so it may have no other effect.
+pub fn generate_password() -> TemporaryPassword uses Random {
   var text = ""
   for _ in 0..password_length { text.push(alphabet[Random.below(alphabet.size)]) }
 

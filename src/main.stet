@@ -184,6 +184,11 @@ fn read_sender(options: Options) -> smtp.Address {
 }
 
 fn choose_mailer(options: Options) -> Delivery {
+  // With --outbox, no real mail is sent.
+  claim if options.outbox is some(folder) {
+    succeeds and result is :outbox(chosen) and chosen == folder.path()
+  }
+
   if options.outbox is some(folder) { return :outbox(folder.path()) }
   delivery.relay_from_settings() catch e { fail cannot_start("{e}") }
 }

@@ -37,6 +37,10 @@ data StepFailure { reason: Text }
 fn step_failure(reason: Str) -> StepFailure { StepFailure { reason } }
 
 fn run_step(step: Step, sender: smtp.Address) {
+  // A step acts only through the directory and the mail sender.
+  claim never uses files except [Directory.apply, Mailer.send]
+  claim never uses network except [Mailer.send]
+
   // A step only counts as run if the directory made its change.
   claim succeeds == Directory.apply returned :done
   claim if step is :change(change) {
