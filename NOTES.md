@@ -13,6 +13,13 @@
   and also on the group that it's about, if there is one.
 - **Does the file own the whole directory?** Yes. Whatever it doesn't name is removed, so an empty
   file plans the removal of everything. Only the confirmation stands in the way.
+- **Should the journal have checksums, and a record of its length?** It has neither. So a journal
+  that's cut short, or edited into other valid lines, is believed, and the next plan redoes the lost
+  steps, welcomes included. Catching that would change the format, and complicate repairs by hand.
+- **Should correcting an address cancel the password that went to the old one?** It doesn't, since
+  the program can't tell a typo from a move. To cancel it, remove the user and add them again.
+- **Should an address that the relay refuses hold up the welcomes after it?** It does, on every rerun
+  until the file is corrected, since the spec says to stop at the first failure.
 
 ## Rules that must always hold
 1. After a plan has run, the directory holds just what my file says, and planning again finds nothing
@@ -36,9 +43,11 @@
   changed the directory by then, no step runs.
 - A run waits while another is carrying out its plan, but nobody waits for one that's at the prompt.
 - A folder with no directory in it counts as an empty directory, and the output says so. A damaged
-  directory is refused, unless the damage is all in the journal's last 256 bytes. That may be taken
-  for a line that a crash tore, and then the next plan has those steps again.
-- If a run is killed, the step after the last `Done` may have run too. The next plan shows which.
+  directory is refused, but damage that's all in the journal's last 256 bytes may be taken for a line
+  that a crash tore. The next plan then has those steps again.
+- A control character in the directory is printed as U+FFFD.
+- If a run is killed, even by Ctrl-C, the step after the last `Done` may have run too. The next plan
+  shows which. The outbox may be left with a hidden, private file whose password never works.
 - A run with any step to carry out needs `--from`, and a relay or an outbox, even if it sends no mail.
 - A relay has to use TLS, unless it's on this machine and needs no login. `SMTP=log` is refused. Only
   the code of a relay's reply is shown, and never its words.

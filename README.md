@@ -80,11 +80,13 @@ then reports each step as `Done`, `Failed` or `Not run`. After a failure, run it
 - It never holds a membership or a grant whose user, group or role is missing.
 - A change is only done once its line has been added to the journal and synced. A refused one changes
   nothing.
-- A journal of accepted changes reads back as the directory that they made, even if part of a line
-  follows them. Only a missing folder or journal is taken for a directory that isn't there.
+- A journal of accepted changes reads back as the accounts that they made and the welcomes that are
+  still owed, even if part of a line follows them. Nothing reads the password hashes back.
+- Only a missing folder or journal is taken for a directory that isn't there.
 
-The compiler checks that a temporary password can't be copied, printed or dropped, that only the
-mail-out step opens it, and that none of this program's modules but main prints or logs.
+The compiler checks that a sealed password can't be copied, printed or dropped, and that only code in
+src/mail_out.stet can open it. It also checks that a step reaches files and the network only through
+the directory and the mail sender, and that none of this program's modules but main prints or logs.
 
 ### Where the proofs stop
 - One proof says which changes a run asks the directory for, and another what the journal does when
@@ -93,6 +95,8 @@ mail-out step opens it, and that none of this program's modules but main prints 
   written is only tested.
 - That the directory hasn't changed since the plan was made is checked on every run, before the
   first step. That the lock then keeps other runs out is only tested.
+- Only the mail-out step opens a password today. But the compiler would let another function in
+  src/mail_out.stet `reveal` one, or put it in a panic's message, so review any change to that file.
 - The proofs rely on the claims of Stet's libraries, and don't rule out a panic.
 
 ## What's only tested
@@ -100,8 +104,11 @@ mail-out step opens it, and that none of this program's modules but main prints 
   which nonzero exit code a failure gets.
 - That passwords are random, that a message is delivered, and that the mail senders and their
   library keep the password out of logs and errors, even if a relay quotes it back.
-- Refusing a damaged journal or a file with control characters.
-- Picking up after a kill, a power cut or a failing disk.
+- Refusing a damaged journal or a file with control characters, and keeping the directory's control
+  characters off the terminal.
+- Picking up after a kill, a power cut or a failing disk, and that a power cut undoes nothing after
+  a run has exited with 0.
+- That the error says how far a run got when its output is lost.
 - Two runs at once.
 - TLS and a login, against a small stand-in for a relay. Nothing tests a real mail server.
 
