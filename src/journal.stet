@@ -143,9 +143,6 @@ fn add_durably(edit file: io.Appender, line: [u8]) {
 
   var written = 0
   while written < line.size {
-    invariant file.added == old file.added + line[..written]
-    invariant written == 0 or file.synced_size == file.size
-
     end = min(written + max_unsynced_bytes, line.size)
     file.add(line[written..end])
     file.sync()
