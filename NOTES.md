@@ -1,27 +1,13 @@
 # Notes
 
 ## Open questions
-- **What is the directory?** The spec names only a fake one, so the command keeps a fake directory in
-  a folder. A real one would need its own way to read a `Snapshot`, and a provider of the
-  `Directory` port.
-- **How does the directory learn a password that only the mail-out step gets?** It's given the
-  password's hash, after the message has gone.
-- **What does "exactly once" mean when a welcome fails halfway?** It's taken to be about each
-  password. A password is never saved or sent again, so the rerun mails a new one. The person may
-  then have two messages, and the newest is the one that works.
-- **Is a group one of the "other resources"?** It may be. A grant depends on the group that holds it,
-  and also on the group that it's about, if there is one.
-- **Does the file own the whole directory?** Yes. Whatever it doesn't name is removed, so an empty
-  file plans the removal of everything. Only the confirmation stands in the way.
-- **Should the journal have checksums, and a record of its length?** It has neither. So a journal
-  that's cut short, or edited into other valid lines, is believed, and the next plan redoes the lost
-  steps, welcomes included. Catching that would change the format, and complicate repairs by hand.
-- **Should correcting an address cancel the password that went to the old one?** It doesn't, since
-  the program can't tell a typo from a move. To cancel it, remove the user and add them again.
-- **Should an address that the relay refuses hold up the welcomes after it?** It does, on every rerun
-  until the file is corrected, since the spec says to stop at the first failure.
+- **Should a file that has lost its `suspend` lines be refused too?** It isn't, since removing the line
+  is also how I end a suspension. So a file that's cut short just before them restores those users,
+  and only the confirmation stands in the way. Keeping each below its `user` line narrows that gap.
 
 ## Rules that must always hold
+"Planning again" and "a rerun" mean on the same day.
+
 1. After a plan has run, the directory holds just what my file says, and planning again finds nothing
    to do.
 2. A group is removed only after every grant that depends on it is gone, and a user joins a group
@@ -31,20 +17,40 @@
 5. Nothing is changed or mailed in a dry run, or before I've confirmed the plan.
 6. A run stops at its first failure and tells me exactly which steps ran. A rerun does only the rest.
 7. Wherever a run stops, nobody has been given a role that my file doesn't give them.
+8. Wherever a run stops, nobody whom my file suspends today has been made active, given a role or
+   mailed a password by it.
+9. Without `--delete-active`, no run deletes an active user.
+10. Suspending and restoring someone never changes a password that they already have.
 
 ## Other rules
-- A plan has removals first, then additions, then welcomes. So someone who moves between groups is
-  briefly in neither.
+- A plan has suspensions first, then removals, additions, restorations and welcomes. So someone who
+  moves between groups is briefly in neither. Several suspensions, or several restorations, come in
+  the order of the file's `user` lines.
+- A new user who is meant to be suspended is created that way in one step, and is never active in
+  between.
+- A grant depends on the group that holds it, and also on the group that it's about, if there is one.
 - Any mistake refuses the whole file. Declaring a user twice is a mistake, but any other line may be
   repeated, and users may share an address.
+- A `suspend` line is a mistake, whatever today is, if its user isn't declared, a date isn't a real one
+  written as YYYY-MM-DD (in the years 0000 to 9999), or its `until` isn't later than its `from`.
 - A user is known by name. A new address or full name is an update, and sends no mail. A new name
-  deletes the account and creates another.
-- The file is read once, so editing it at the prompt doesn't change the plan. If another run has
-  changed the directory by then, no step runs.
+  deletes the account and creates another, so it's refused like any deletion if the old one is active.
+- Someone who gets a deleted user's name inherits nothing, not even a suspension.
+- A plan that deletes an active user is refused before `--from` or the mail settings are looked at.
+- The directory is given a password's hash after the message has gone. A password is never saved or
+  sent again, so after a welcome fails halfway, the rerun mails a new one. The newest one works.
+- Correcting an address cancels no password. To cancel one, delete the user and add them again.
+- An address that the relay refuses stops the run, and holds up the welcomes after it, until the file
+  is corrected or suspends that user.
+- The file and today's date are read once, so neither an edit nor midnight changes the plan at the
+  prompt. If another run has changed the directory by then, no step runs.
 - A run waits while another is carrying out its plan, but nobody waits for one that's at the prompt.
 - A folder with no directory in it counts as an empty directory, and the output says so. A damaged
   directory is refused, but damage that's all in the journal's last 256 bytes may be taken for a line
   that a crash tore. The next plan then has those steps again.
+- The journal has no checksums. One that's cut short, or edited into other valid lines, is believed,
+  and the next plan redoes the lost steps, welcomes included.
+- In a directory made before there were suspensions, everyone is active.
 - A control character in the directory is printed as U+FFFD.
 - If a run is killed, even by Ctrl-C, the step after the last `Done` may have run too. The next plan
   shows which. The outbox may be left with a hidden, private file whose password never works.
