@@ -15,11 +15,12 @@ pub data Member { user: Name, group: Name }
 // What a role is held on: one of the directory's groups, or something outside it.
 pub type Resource = group(Name) | outside(Text)
 
-// Every member of `group` holds `role` on `resource`.
+// Every active member of `group` holds `role` on `resource`.
 pub data Grant { role: Name, resource: Resource, group: Name }
 
 pub data Accounts {
   users: Map<Name, Contact> = Map(),
+  suspended: Set<Name> = Set(),  // These users hold no role. The others are active.
   groups: Set<Name> = Set(),
   roles: Set<Name> = Set(),
   members: Set<Member> = Set(),
@@ -62,9 +63,10 @@ pub fn Accounts.has(self, dependency: Dependency) -> Bool {
   }
 }
 
-// Every membership and grant has all that it refers to.
+// Every suspension, membership and grant has all that it refers to.
 pub spec fn Accounts.is_consistent(self) -> Bool {
-  (every member in @members { @users.has(member.user) and @groups.has(member.group) })
+  (every name in @suspended { @users.has(name) })
+    and (every member in @members { @users.has(member.user) and @groups.has(member.group) })
     and every grant in @grants {
       @roles.has(grant.role)
         and @groups.has(grant.group)

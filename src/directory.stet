@@ -27,10 +27,20 @@ pub type Change =
   | add_member(Member)
   | grant(Grant)
   | set_password(Name, hash: Text)
+  | suspend_user(Name)
+  | restore_user(Name)
+  // This is one change, so that no crash can leave the new account active.
+  | create_suspended_user(Name, Contact)
 
 pub Change is Json { is_saved = true }
 
-pub type Refusal = already_there | not_there | missing(Dependency) | in_use
+pub type Refusal =
+  | already_there
+  | not_there
+  | missing(Dependency)
+  | in_use
+  | already_suspended
+  | not_suspended
 
 pub fn Change.describe(self) -> Text {
   match self {
@@ -46,6 +56,9 @@ pub fn Change.describe(self) -> Text {
     :add_member(member) => "add {member.user} to {member.group}"
     :grant(grant) => "grant {grant.role} on {grant.resource.describe()} to {grant.group}"
     :set_password(name, _) => "set the password of {name}"
+    :suspend_user(name) => "suspend user {name}"
+    :restore_user(name) => "restore user {name}"
+    :create_suspended_user(name, contact) => "create suspended user {name} as {contact.describe()}"
   }
 }
 
@@ -55,5 +68,7 @@ pub fn Refusal.describe(self) -> Text {
     :not_there => "it isn't there"
     :missing(dependency) => "{dependency.describe()} doesn't exist"
     :in_use => "a grant or a membership still depends on it"
+    :already_suspended => "the user is already suspended"
+    :not_suspended => "the user isn't suspended"
   }
 }

@@ -10,7 +10,7 @@ pub type FakeDirectory {
   // to search them all.
   dependents: Map<Dependency, Int>,
 }
-  // No membership or grant is ever left without what it refers to.
+  // No suspension, membership or grant is ever left without what it refers to.
   claim @snapshot.accounts.is_consistent()
   // So a removal is refused just when something still depends on it.
   claim every dependency: Dependency {
@@ -51,6 +51,7 @@ pub fn FakeDirectory.make(edit self, change: Change) {
 
     // Comparing one part at a time is much quicker.
     prove every name: Name { now.users.get(name) == expected.users.get(name) }
+    prove every name: Name { now.suspended.has(name) == expected.suspended.has(name) }
     prove every name: Name { now.groups.has(name) == expected.groups.has(name) }
     prove every name: Name { now.roles.has(name) == expected.roles.has(name) }
     prove every member: Member { now.members.has(member) == expected.members.has(member) }
@@ -93,6 +94,7 @@ pub fn FakeDirectory.make(edit self, change: Change) {
     :delete_user(name) => {
       @check_removable(:user(name))
       _ = @snapshot.accounts.users.swap_remove(name)
+      @snapshot.accounts.suspended.swap_remove(name)
       _ = @password_hashes.swap_remove(name)
       @snapshot.awaiting_welcome.swap_remove(name)
     }
@@ -100,10 +102,19 @@ pub fn FakeDirectory.make(edit self, change: Change) {
       @check_present([:user(name)])
       @snapshot.accounts.users[name] = contact
     }
-    :create_user(name, contact) => {
+    :create_user(name, contact) | :create_suspended_user(name, contact) => {
       if @snapshot.accounts.users.has(name) { fail Refusal.already_there }
       @snapshot.accounts.users[name] = contact
       @snapshot.awaiting_welcome.add(name)
+      if change is :create_suspended_user(_, _) { @snapshot.accounts.suspended.add(name) }
+    }
+    :suspend_user(name) => {
+      @check_present([:user(name)])
+      if not @snapshot.accounts.suspended.add(name) { fail Refusal.already_suspended }
+    }
+    :restore_user(name) => {
+      @check_present([:user(name)])
+      if not @snapshot.accounts.suspended.swap_remove(name) { fail Refusal.not_suspended }
     }
     :create_group(name) => if not @snapshot.accounts.groups.add(name) { fail Refusal.already_there }
     :create_role(name) => if not @snapshot.accounts.roles.add(name) { fail Refusal.already_there }

@@ -85,3 +85,34 @@ test "a new user awaits a welcome, and doesn't inherit a namesake's password" {
   expect fake.snapshot.awaiting_welcome.has("ann")
   expect fake.password_hashes.is_empty()
 }
+
+test "only an active user is suspended, and only a suspended one is restored" {
+  expect_refusal([], :suspend_user("ann"), :missing(:user("ann")))
+  expect_refusal([], :restore_user("ann"), :missing(:user("ann")))
+  expect_refusal(basics, :restore_user("ann"), :not_suspended)
+  expect_refusal(basics + [:suspend_user("ann")], :suspend_user("ann"), :already_suspended)
+  expect_refusal(basics, :create_suspended_user("ann", contact), :already_there)
+}
+
+test "a suspended user keeps their password and their memberships" {
+  working = basics + [:add_member(member), :set_password("ann", "hash")]
+  var fake = directory_after(working + [:suspend_user("ann")])
+  expect fake.snapshot.accounts.suspended.has("ann")
+  expect fake.password_hashes["ann"] == "hash" and fake.snapshot.accounts.members.has(member)
+
+  fake.make(:restore_user("ann"))
+  expect fake == directory_after(working)
+}
+
+test "a user who is created suspended still awaits a welcome once they're restored" {
+  var fake = directory_after([:create_suspended_user("ann", contact)])
+  expect fake.snapshot.accounts.suspended.has("ann")
+
+  fake.make(:restore_user("ann"))
+  expect fake == directory_after([:create_user("ann", contact)])
+}
+
+test "a new user doesn't inherit a namesake's suspension" {
+  namesake = basics + [:set_password("ann", "hash"), :suspend_user("ann"), :delete_user("ann")]
+  expect directory_after(namesake + [:create_user("ann", contact)]) == directory_after(basics)
+}

@@ -45,6 +45,20 @@ test "any name and resource read back as they were saved" (full_name: Text, reso
   expect saved.accounts.users["zoe"] == contact and saved.accounts.grants == Set.of([grant])
 }
 
+test "a suspension is kept until the user is restored" {
+  contact = Contact { email: "ann@example.com", full_name: "" }
+  changes: List<Change> = [
+    :create_suspended_user("ann", contact),
+    :restore_user("ann"),
+    :suspend_user("ann"),
+  ]
+  for change in changes {
+    expect apply_to("ldap", change) == :done
+    saved = read("ldap") else panic("it was just made")
+    expect saved.accounts.suspended.has("ann") == (change is not :restore_user(_))
+  }
+}
+
 test "a line that a crash tore is left out" {
   write_journal(ops_line + each("\{\"create_gr", "\u{0}\u{0}\u{0}p\":\"qa\"}\n"))
   expect read("ldap") == with_groups(["ops"])
@@ -75,6 +89,10 @@ const sample = [
   `{"remove_group":"ops"}`,
   `{"remove_role":"admin"}`,
   `{"delete_user":"zoe"}`,
+  `{"create_suspended_user":["cy",{"email":"cy@example.com","full_name":""}]}`,
+  `{"restore_user":"cy"}`,
+  `{"suspend_user":"cy"}`,
+  `{"delete_user":"cy"}`,
 ]
 
 // These are what a failing disk or a bad copy leaves in place of a file's bytes.

@@ -8,6 +8,7 @@ import ./planner { Step, plan }
 
 pub spec data Model {
   users: SpecMap<Name, Contact>,
+  suspended: SpecSet<Name>,
   groups: SpecSet<Name>,
   roles: SpecSet<Name>,
   members: SpecSet<Member>,
@@ -18,6 +19,7 @@ pub spec data Model {
 pub spec fn model_of(snapshot: Snapshot) -> Model {
   Model {
     users: SpecMap.of(snapshot.accounts.users),
+    suspended: SpecSet.of(snapshot.accounts.suspended.keys()),
     groups: SpecSet.of(snapshot.accounts.groups.keys()),
     roles: SpecSet.of(snapshot.accounts.roles.keys()),
     members: SpecSet.of(snapshot.accounts.members.keys()),
@@ -29,6 +31,7 @@ pub spec fn model_of(snapshot: Snapshot) -> Model {
 pub spec fn Model.empty() -> Model {
   Model {
     users: SpecMap(),
+    suspended: SpecSet(),
     groups: SpecSet(),
     roles: SpecSet(),
     members: SpecSet(),
@@ -39,6 +42,7 @@ pub spec fn Model.empty() -> Model {
 
 pub spec fn Model.is_same(self, other: Model) -> Bool {
   (every name: Name { @users.get(name) == other.users.get(name) })
+    and (every name: Name { @suspended.has(name) == other.suspended.has(name) })
     and (every name: Name { @groups.has(name) == other.groups.has(name) })
     and (every name: Name { @roles.has(name) == other.roles.has(name) })
     and (every member: Member { @members.has(member) == other.members.has(member) })
@@ -53,6 +57,10 @@ pub proof fn equal_snapshots(a: Snapshot, b: Snapshot) {
   claim model_of(a).is_same(model_of(b))
 
   prove every name: Name { a.accounts.users.get(name) == b.accounts.users.get(name) }
+  prove every name: Name {
+    a.accounts.suspended.has(name) == b.accounts.suspended.has(name)
+  }
+
   prove every name: Name { a.accounts.groups.has(name) == b.accounts.groups.has(name) }
   prove every name: Name { a.accounts.roles.has(name) == b.accounts.roles.has(name) }
   prove every member: Member {
@@ -72,6 +80,7 @@ pub spec fn Model.after_step(self, step: Step) -> Model {
     :change(:delete_user(name)) => Model {
       ..self,
       users: @users.without(name),
+      suspended: @suspended.without(name),
       awaiting_welcome: @awaiting_welcome.without(name),
     }
     :change(:update_user(name, contact)) => Model {
@@ -81,8 +90,17 @@ pub spec fn Model.after_step(self, step: Step) -> Model {
     :change(:create_user(name, contact)) => Model {
       ..self,
       users: @users.with_entry(name, contact),
+      suspended: @suspended.without(name),
       awaiting_welcome: @awaiting_welcome.with_key(name),
     }
+    :change(:create_suspended_user(name, contact)) => Model {
+      ..self,
+      users: @users.with_entry(name, contact),
+      suspended: @suspended.with_key(name),
+      awaiting_welcome: @awaiting_welcome.with_key(name),
+    }
+    :change(:suspend_user(name)) => Model { ..self, suspended: @suspended.with_key(name) }
+    :change(:restore_user(name)) => Model { ..self, suspended: @suspended.without(name) }
     :change(:create_group(name)) => Model { ..self, groups: @groups.with_key(name) }
     :change(:create_role(name)) => Model { ..self, roles: @roles.with_key(name) }
     :change(:add_member(member)) => Model { ..self, members: @members.with_key(member) }
@@ -108,7 +126,9 @@ pub spec fn Model.accepts(self, step: Step) -> Bool {
     :change(:remove_group(name)) => @groups.has(name) and not @is_in_use(:group(name))
     :change(:remove_role(name)) => @roles.has(name) and not @is_in_use(:role(name))
     :change(:delete_user(name)) => @users.has(name) and not @is_in_use(:user(name))
-    :change(:create_user(name, _)) => not @users.has(name)
+    :change(:create_user(name, _) | :create_suspended_user(name, _)) => not @users.has(name)
+    :change(:suspend_user(name)) => @users.has(name) and not @suspended.has(name)
+    :change(:restore_user(name)) => @users.has(name) and @suspended.has(name)
     :change(:create_group(name)) => not @groups.has(name)
     :change(:create_role(name)) => not @roles.has(name)
     :change(:add_member(member)) =>

@@ -20,6 +20,7 @@ pub spec fn is_needed(step: Step, current: Snapshot, wanted: Accounts) -> Bool {
     :change(:create_role(name)) => wanted.roles.has(name) and not held.roles.has(name)
     :change(:add_member(member)) => wanted.members.has(member) and not held.members.has(member)
     :change(:grant(grant)) => wanted.grants.has(grant) and not held.grants.has(grant)
+    :change(:suspend_user(_) | :restore_user(_) | :create_suspended_user(_, _)) => false
     :change(:set_password(_, _)) => false
     :welcome(name, contact) => wanted.users.get(name) == contact
       and (not held.users.has(name) or current.awaiting_welcome.has(name))
@@ -29,12 +30,15 @@ pub spec fn is_needed(step: Step, current: Snapshot, wanted: Accounts) -> Bool {
 // Every step of one phase comes before any step of the next.
 pub spec fn phase(step: Step) -> Int {
   match step {
+    :change(:suspend_user(_)) => 0
     :change(:revoke(_) | :remove_member(_)) => 1
     :change(:remove_group(_) | :remove_role(_) | :delete_user(_)) => 2
     :change(:update_user(_, _)) => 3
-    :change(:create_user(_, _) | :create_group(_) | :create_role(_)) => 4
+    :change(:create_user(_, _) | :create_suspended_user(_, _)) => 4
+    :change(:create_group(_) | :create_role(_)) => 4
     :change(:add_member(_) | :grant(_)) => 5
-    :change(:set_password(_, _)) | :welcome(_, _) => 6
+    :change(:restore_user(_)) => 6
+    :change(:set_password(_, _)) | :welcome(_, _) => 7
   }
 }
 

@@ -92,7 +92,7 @@ fn assignments(current: Snapshot, wanted: Accounts) -> List<Step> {
 }
 
 fn welcomes(current: Snapshot, wanted: Accounts) -> List<Step> {
-  claim is_whole_phase(result, 6, current, wanted)
+  claim is_whole_phase(result, 7, current, wanted)
 
   wanted.users.keys()
     .filter(name => not current.accounts.users.has(name) or current.awaiting_welcome.has(name))
