@@ -63,6 +63,10 @@ pub fn Accounts.has(self, dependency: Dependency) -> Bool {
   }
 }
 
+pub fn Accounts.is_active(self, user: Name) -> Bool {
+  @users.has(user) and not @suspended.has(user)
+}
+
 // Every suspension, membership and grant has all that it refers to.
 pub spec fn Accounts.is_consistent(self) -> Bool {
   (every name in @suspended { @users.has(name) })

@@ -1,5 +1,5 @@
 // What a plan has to be, in the terms that the planner's claims use. None of this is compiled.
-import ./accounts { Accounts }
+import ./accounts { Accounts, Name }
 import ./directory { Snapshot }
 import ./planner { Step }
 
@@ -7,6 +7,8 @@ import ./planner { Step }
 pub spec fn is_needed(step: Step, current: Snapshot, wanted: Accounts) -> Bool {
   held = current.accounts
   match step {
+    :change(:suspend_user(name)) =>
+      is_kept(name, held, wanted) and wanted.suspended.has(name) and not held.suspended.has(name)
     :change(:revoke(grant)) => held.grants.has(grant) and not wanted.grants.has(grant)
     :change(:remove_member(member)) => held.members.has(member) and not wanted.members.has(member)
     :change(:remove_group(name)) => held.groups.has(name) and not wanted.groups.has(name)
@@ -14,17 +16,26 @@ pub spec fn is_needed(step: Step, current: Snapshot, wanted: Accounts) -> Bool {
     :change(:delete_user(name)) => held.users.has(name) and not wanted.users.has(name)
     :change(:update_user(name, contact)) =>
       wanted.users.get(name) == contact and held.users.has(name) and held.users[name] != contact
-    :change(:create_user(name, contact)) =>
-      wanted.users.get(name) == contact and not held.users.has(name)
+    :change(:create_user(name, contact)) => wanted.users.get(name) == contact
+      and not held.users.has(name)
+      and not wanted.suspended.has(name)
+    :change(:create_suspended_user(name, contact)) =>
+      wanted.users.get(name) == contact and not held.users.has(name) and wanted.suspended.has(name)
     :change(:create_group(name)) => wanted.groups.has(name) and not held.groups.has(name)
     :change(:create_role(name)) => wanted.roles.has(name) and not held.roles.has(name)
     :change(:add_member(member)) => wanted.members.has(member) and not held.members.has(member)
     :change(:grant(grant)) => wanted.grants.has(grant) and not held.grants.has(grant)
-    :change(:suspend_user(_) | :restore_user(_) | :create_suspended_user(_, _)) => false
+    :change(:restore_user(name)) =>
+      is_kept(name, held, wanted) and held.suspended.has(name) and not wanted.suspended.has(name)
     :change(:set_password(_, _)) => false
     :welcome(name, contact) => wanted.users.get(name) == contact
+      and not wanted.suspended.has(name)
       and (not held.users.has(name) or current.awaiting_welcome.has(name))
   }
+}
+
+spec fn is_kept(user: Name, held: Accounts, wanted: Accounts) -> Bool {
+  held.users.has(user) and wanted.users.has(user)
 }
 
 // Every step of one phase comes before any step of the next.

@@ -6,8 +6,10 @@ import ./plan_rules { has_no_repeats, is_in_order, is_needed, is_whole_phase, ph
 
 pub type Step = change(Change) | welcome(Name, Contact)
 
-// Removals come first, so that a run that stops halfway hasn't given a new grant to a member who is
-// about to leave. Welcomes come last, so that trouble with mail doesn't hold up anyone's access.
+// Suspensions and removals come first, so that a run that stops halfway hasn't given a new grant to
+// a member who is about to leave. Restorations wait for the other changes, so that nobody comes
+// back to roles that they're about to lose. Welcomes come last, so that trouble with mail doesn't
+// hold up anyone's access.
 pub fn plan(current: Snapshot, wanted: Accounts) -> List<Step> {
   // The plan has just the steps that are needed, once each and in order.
   claim every step: Step { result.has(step) == is_needed(step, current, wanted) }
@@ -17,12 +19,22 @@ pub fn plan(current: Snapshot, wanted: Accounts) -> List<Step> {
   claim every name, _ in wanted.users { not result.has(:change(:delete_user(name))) }
   claim every name in wanted.groups { not result.has(:change(:remove_group(name))) }
 
-  revocations(current, wanted)
+  suspensions(current, wanted)
+    + revocations(current, wanted)
     + deletions(current, wanted)
     + updates(current, wanted)
     + creations(current, wanted)
     + assignments(current, wanted)
+    + restorations(current, wanted)
     + welcomes(current, wanted)
+}
+
+fn suspensions(current: Snapshot, wanted: Accounts) -> List<Step> {
+  claim is_whole_phase(result, 0, current, wanted)
+
+  wanted.users.keys()
+    .filter(name => wanted.suspended.has(name) and current.accounts.is_active(name))
+    .map(name => Step.change(:suspend_user(name)))
 }
 
 fn revocations(current: Snapshot, wanted: Accounts) -> List<Step> {
@@ -66,8 +78,15 @@ fn creations(current: Snapshot, wanted: Accounts) -> List<Step> {
   claim is_whole_phase(result, 4, current, wanted)
 
   held = current.accounts
-  users =
-    users_only_in(wanted, held).map(name => Step.change(:create_user(name, wanted.users[name])))
+  users = users_only_in(wanted, held).map(
+    name => Step.change(
+      if wanted.suspended.has(name) {
+        :create_suspended_user(name, wanted.users[name])
+      } else {
+        :create_user(name, wanted.users[name])
+      }
+    )
+  )
   groups = only_in(wanted.groups, held.groups).map(name => Step.change(:create_group(name)))
   roles = only_in(wanted.roles, held.roles).map(name => Step.change(:create_role(name)))
   prove every step: Step {
@@ -91,11 +110,21 @@ fn assignments(current: Snapshot, wanted: Accounts) -> List<Step> {
     + only_in(wanted.grants, held.grants).map(grant => Step.change(:grant(grant)))
 }
 
+fn restorations(current: Snapshot, wanted: Accounts) -> List<Step> {
+  claim is_whole_phase(result, 6, current, wanted)
+
+  held = current.accounts
+  wanted.users.keys()
+    .filter(name => held.users.has(name) and held.suspended.has(name) and wanted.is_active(name))
+    .map(name => Step.change(:restore_user(name)))
+}
+
 fn welcomes(current: Snapshot, wanted: Accounts) -> List<Step> {
   claim is_whole_phase(result, 7, current, wanted)
 
   wanted.users.keys()
     .filter(name => not current.accounts.users.has(name) or current.awaiting_welcome.has(name))
+    .filter(name => wanted.is_active(name))
     .map(name => Step.welcome(name, wanted.users[name]))
 }
 

@@ -60,3 +60,55 @@ test "a welcome that's still owed goes to the address that the file has now" {
 test "a user who leaves before being welcomed gets no mail" {
   expect plan_text("user ann ann@example.com", "", ["ann"]) == ["delete user ann"]
 }
+
+fn plan_suspending(current: Str, before: [Name], wanted: Str, after: [Name]) -> List<Text> {
+  snapshot = Snapshot { accounts: Accounts { ..parse(current), suspended: Set.of(before) } }
+  plan(snapshot, Accounts { ..parse(wanted), suspended: Set.of(after) })
+    .map(step => step.describe())
+}
+
+test "suspensions come first and restorations last, in the order of the user lines" {
+  current = """
+    user ann ann@example.com
+    user bob bob@example.com
+    user cy cy@example.com
+    user di di@example.com
+    group ops
+    role admin
+    grant admin on db to ops
+    """
+
+  wanted = """
+    user di di@example.com
+    user cy cy@example.com
+    user eve eve@example.com
+    user fay fay@example.com Fay Wu
+    user gus gus@example.com
+    user bob bob@example.com
+    user ann ann@example.com Ann Lee
+    group ops
+    role admin
+    member ann of ops
+    grant admin on wiki to ops
+    """
+
+  expect plan_suspending(current, ["cy", "di"], wanted, ["ann", "bob", "fay"]) == [
+    "suspend user bob",
+    "suspend user ann",
+    "revoke admin on db from ops",
+    "update user ann to Ann Lee <ann@example.com>",
+    "create user eve as <eve@example.com>",
+    "create suspended user fay as Fay Wu <fay@example.com>",
+    "create user gus as <gus@example.com>",
+    "add ann to ops",
+    "grant admin on wiki to ops",
+    "restore user di",
+    "restore user cy",
+    "mail eve a temporary password at eve@example.com",
+    "mail gus a temporary password at gus@example.com",
+  ]
+}
+
+test "a suspended user whom the file doesn't name is deleted without being restored" {
+  expect plan_suspending("user ann ann@example.com", ["ann"], "", []) == ["delete user ann"]
+}

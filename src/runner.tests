@@ -1,7 +1,7 @@
 import ./accounts { Accounts, Grant }
 import ./accounts_file { parse }
 import ./fake_directory { FakeDirectory }
-import ./fakes { FakeMailer, hash_of, it_desk, password_in }
+import ./fakes { FakeMailer, field_in, hash_of, it_desk, password_in }
 
 with Directory = FakeDirectory.new(), Mailer = FakeMailer {}
 
@@ -13,6 +13,7 @@ type Domain = com | org
 
 type Fact =
   | user(Person, Domain)
+  | suspend(Person)
   | group(Team)
   | role(Job)
   | member(Person, Team)
@@ -20,10 +21,14 @@ type Fact =
 
 // Reads a file that states these facts, and declares whatever they refer to.
 fn accounts_of(facts: [Fact]) -> Accounts {
-  var text = "", domains = Map<Person, Domain>()
+  var text = "", domains = Map<Person, Domain>(), suspended = Set<Name>()
   for fact in facts {
     match fact {
       :user(user, domain) => domains[user] = domain
+      :suspend(user) => {
+        if not domains.has(user) { domains[user] = :com }
+        suspended.add(user.name)
+      }
       :group(group) => text.add("group {group.name}\n")
       :role(role) => text.add("role {role.name}\n")
       :member(user, group) => {
@@ -43,16 +48,19 @@ fn accounts_of(facts: [Fact]) -> Accounts {
     text.add("user {user.name} {user.name}@example.{domain.name}\n")
   }
 
-  parse(text)
+  Accounts { ..parse(text), suspended }
 }
 
 // The changes that fill an empty directory. A test makes them without going through the port, so
-// that they aren't among its recorded calls.
+// that they aren't among its recorded calls. Everyone is welcomed before they're suspended.
 fn changes_to_build(current: Accounts) -> List<Change> {
-  planner.plan(directory.Snapshot {}, current).map(step => match step {
+  all_active = Accounts { ..current, suspended: Set() }
+  changes: List<Change> = planner.plan(directory.Snapshot {}, all_active).map(step => match step {
     :change(change) => change
     :welcome(user, _) => :set_password(user, "their own")
   })
+
+  changes + current.suspended.map(user => Change.suspend_user(user))
 }
 
 fn plan_for(wanted: Accounts) -> List<Step> { planner.plan(Directory.snapshot, wanted) }
@@ -87,6 +95,12 @@ test "a group's grants are revoked before it's removed" (from: [Fact], to: [Fact
   }
 }
 
+fn creation_of(user: Name, wanted: Accounts) -> Change {
+  contact = wanted.users[user]
+  if wanted.suspended.has(user) { return :create_suspended_user(user, contact) }
+  :create_user(user, contact)
+}
+
 test "a user joins a group only after both exist" (from: [Fact], to: [Fact]) {
   current = accounts_of(from)
   wanted = accounts_of(to)
@@ -96,7 +110,7 @@ test "a user joins a group only after both exist" (from: [Fact], to: [Fact]) {
   expect before Directory.apply(change) {
     if change is :add_member(member) {
       (current.users.has(member.user)
-          or Directory.apply(:create_user(member.user, wanted.users[member.user])) returned :done)
+          or Directory.apply(creation_of(member.user, wanted)) returned :done)
         and (current.groups.has(member.group)
           or Directory.apply(:create_group(member.group)) returned :done)
     }
@@ -118,11 +132,15 @@ test "each new user is mailed their password once, and nobody else is" (from: [F
   for setup in changes_to_build(current) { Directory.make(setup) }
   _ = reconcile(wanted)
 
-  expect Mailer.sent.size == wanted.users.count((user, _) => not current.users.has(user))
+  expect Mailer.sent.size == wanted.users.count(
+    (user, _) => not current.users.has(user) and not wanted.suspended.has(user)
+  )
   for user, contact in wanted.users {
     messages = Mailer.sent.filter(message => message.to[0].address.as_str() == contact.email)
     if current.users.has(user) {
       expect messages.is_empty() and Directory.password_hashes[user] == "their own"
+    } else if wanted.suspended.has(user) {
+      expect messages.is_empty() and not Directory.password_hashes.has(user)
     } else {
       expect messages.size == 1
       expect Directory.password_hashes[user] == hash_of(password_in(messages[0].text))
@@ -148,6 +166,7 @@ fn arm(fault: Fault, step: Step) {
 fn access_in(state: Accounts) -> Set<(Name, Name, accounts.Resource)> {
   var access = Set<(Name, Name, accounts.Resource)>()
   for member in state.members {
+    if state.suspended.has(member.user) { continue }
     for grant in state.grants {
       if grant.group == member.group { access.add((member.user, grant.role, grant.resource)) }
     }
@@ -193,10 +212,48 @@ test "a run stops at its first failure, and a rerun does only the rest" (
   expect Set.of(passwords).size == passwords.size
   expect not passwords.any(password => stopped.reason.contains(password))
   for user, _ in wanted.users {
-    if current.users.has(user) { continue }
+    if current.users.has(user) or wanted.suspended.has(user) { continue }
     newest =
       messages.last_where(message => message.contains("name: {user}\n")) else panic("no mail")
     expect Directory.password_hashes[user] == hash_of(password_in(newest))
+  }
+}
+
+// A run for a file with these facts, which is killed if it gets through this many steps.
+data Attempt { facts: List<Fact>, step_limit: StepLimit? }
+type StepLimit = Int where 0 <= it <= 8
+
+test "over many runs, a suspended user gains nothing, and a welcome waits" (attempts: [Attempt]) {
+  var passwords = Map<Name, Text>()  // The hash of what was mailed to each account that exists.
+  for attempt in attempts {
+    wanted = accounts_of(attempt.facts)
+    steps = plan_for(wanted)
+    for step in steps.first_items(attempt.step_limit else steps.size) {
+      before = copy Directory.snapshot.accounts
+      Mailer.sent.clear()
+      expect run([step], it_desk(), _ => {}) is none
+
+      after = copy Directory.snapshot.accounts
+      for (user, _, _) in access_in(after).difference(access_in(before)) {
+        expect not wanted.suspended.has(user)
+      }
+
+      for user in wanted.suspended { expect before.is_active(user) or not after.is_active(user) }
+      for message in Mailer.sent {
+        user: Name = field_in(message.text, "User name: ")
+        expect after.is_active(user) and wanted.is_active(user) and not passwords.has(user)
+        expect message.to[0].address.as_str() == wanted.users[user].email
+        passwords[user] = hash_of(password_in(message.text))
+      }
+
+      passwords.retain((user, _) => after.users.has(user))
+      expect Directory.password_hashes == passwords
+    }
+
+    if attempt.step_limit is none {
+      expect Directory.snapshot.accounts == wanted and plan_for(wanted).is_empty()
+      for user, _ in wanted.users { expect passwords.has(user) or wanted.suspended.has(user) }
+    }
   }
 }
 
