@@ -1,6 +1,9 @@
 // Reads the administrator's file of wanted accounts. README.md describes its lines.
+import time { Date }
 import ./accounts { Accounts, Contact, Dependency, Email, Grant, Member, Name, Resource }
-import ./file_rules { includes, is_printable, is_well_formed, repeats_no_user, says, words_in }
+import ./file_rules {
+  includes, is_printable, is_well_formed, is_within, repeats_no_user, says, words_in,
+}
 
 pub type Problem =
   | unprintable
@@ -8,6 +11,8 @@ pub type Problem =
   | wrong_form(expected: Text)
   | bad_name(Text)
   | bad_email(Text)
+  | bad_date(Text)
+  | empty_period
   | repeated_user(Name)
   | undeclared(Dependency)
 
@@ -20,9 +25,22 @@ pub type Line =
   | role(Name)
   | member(Member)
   | grant(Grant)
+  | suspend(Name, Period)
 
-// Any mistake refuses the whole file, since a line that was skipped would become a removal.
-pub fn parse(text: Str) -> Accounts {
+// The days from `from` up to, but not including, `until`. A missing date is no limit on that side.
+pub data Period { from: Date?, until: Date? }
+
+fn Period.covers(self, day: Date) -> Bool {
+  claim result == is_within(day, self)
+
+  if @from is some(from) and day < from { return false }
+  if @until is some(until) and day >= until { return false }
+  true
+}
+
+// Returns the accounts that are wanted today. Any mistake refuses the whole file, since a line that
+// was skipped would become a removal.
+pub fn parse(text: Str, today: Date) -> Accounts {
   claim if succeeds { result.is_consistent() }
 
   // The accounts have all that the file's lines say, and nothing else.
@@ -30,7 +48,26 @@ pub fn parse(text: Str) -> Accounts {
   claim if succeeds {
     every line: Line {
       includes(result, line)
-        == (line is not :blank and any text_line in texts { says(text_line, line) })
+        == (line is not :blank | :suspend(_, _)
+          and any text_line in texts { says(text_line, line) })
+    }
+  }
+
+  // A user is suspended just if one of their `suspend` lines covers today.
+  claim if succeeds {
+    every user: Name {
+      result.suspended.has(user) == any text_line in texts {
+        any period: Period {
+          says(text_line, :suspend(user, period)) and is_within(today, period)
+        }
+      }
+    }
+  }
+
+  // Such a line's user has to be declared, whether or not it covers today.
+  claim every text_line in texts {
+    every user: Name, period: Period {
+      if succeeds and says(text_line, :suspend(user, period)) { result.users.has(user) }
     }
   }
 
@@ -67,7 +104,7 @@ pub fn parse(text: Str) -> Accounts {
     invariant wanted.is_consistent()
     invariant every other: Line {
       includes(wanted, other)
-        == (other is not :blank
+        == (other is not :blank | :suspend(_, _)
           and if is_declaration(other) { lines.has(other) } else { lines[..index].has(other) })
     }
 
@@ -77,6 +114,9 @@ pub fn parse(text: Str) -> Accounts {
     } else if line is :grant(grant) {
       check_declared(wanted, grant.dependencies(), index + 1)
       wanted.grants.add(grant)
+    } else if line is :suspend(user, period) {
+      check_declared(wanted, [:user(user)], index + 1)
+      if period.covers(today) { wanted.suspended.add(user) }
     }
   }
 
@@ -86,7 +126,10 @@ pub fn parse(text: Str) -> Accounts {
 spec fn is_declaration(line: Line) -> Bool { line is :user(_, _) | :group(_) | :role(_) }
 
 fn read_declarations(lines: [Line]) -> Accounts {
-  claim if succeeds { result.members.is_empty() and result.grants.is_empty() }
+  claim if succeeds {
+    result.members.is_empty() and result.grants.is_empty() and result.suspended.is_empty()
+  }
+
   claim if succeeds {
     every line: Line {
       includes(result, line) == (is_declaration(line) and lines.has(line))
@@ -112,7 +155,7 @@ fn read_declarations(lines: [Line]) -> Accounts {
       }
       :group(name) => declared.groups.add(name)
       :role(name) => declared.roles.add(name)
-      :blank | :member(_) | :grant(_) => {}
+      :blank | :member(_) | :grant(_) | :suspend(_, _) => {}
     }
   }
 
@@ -159,18 +202,22 @@ fn parse_line(line: Str) -> Line {
       resource: parse_resource(resource),
       group: parse_name(group),
     })
+    ["suspend", user, ..] => :suspend(parse_name(user), parse_period(words[2..]))
     [keyword, ..] =>
       fail Problem.wrong_form(form_of(keyword) else fail Problem.unknown_keyword(keyword))
   }
 }
 
+const suspend_form = "suspend USER [from DATE] [until DATE]"
+
 table form_of(keyword: Str) -> Str? {
-  "user"   => "user NAME EMAIL [FULL NAME]"
-  "group"  => "group NAME"
-  "role"   => "role NAME"
-  "member" => "member USER of GROUP"
-  "grant"  => "grant ROLE on RESOURCE to GROUP"
-  else     => none
+  "user"    => "user NAME EMAIL [FULL NAME]"
+  "group"   => "group NAME"
+  "role"    => "role NAME"
+  "member"  => "member USER of GROUP"
+  "grant"   => "grant ROLE on RESOURCE to GROUP"
+  "suspend" => suspend_form
+  else      => none
 }
 
 fn parse_name(word: Str) -> Name { Name.of(word) else fail Problem.bad_name(word) }
@@ -186,13 +233,34 @@ fn parse_resource(word: Str) -> Resource {
   if word.strip_prefix("group:") is some(name) { :group(parse_name(name)) } else { :outside(word) }
 }
 
+fn parse_period(words: [Str]) -> Period {
+  period = match words {
+    [] => Period { from: none, until: none }
+    ["from", from] => Period { from: parse_date(from), until: none }
+    ["until", until] => Period { from: none, until: parse_date(until) }
+    ["from", from, "until", until] => Period { from: parse_date(from), until: parse_date(until) }
+    else => fail Problem.wrong_form(suspend_form)
+  }
+
+  if period.from is some(from) and period.until is some(until) and until <= from {
+    fail Problem.empty_period
+  }
+
+  period
+}
+
+fn parse_date(word: Str) -> Date { Date.parse(word) else fail Problem.bad_date(word) }
+
 pub fn Mistake.describe(self) -> Text {
   reason = match @problem {
     :unprintable => "the line has a control character"
-    :unknown_keyword(word) => "expected user, group, role, member or grant, but found '{word}'"
+    :unknown_keyword(word) =>
+      "expected user, group, role, member, grant or suspend, but found '{word}'"
     :wrong_form(expected) => "expected '{expected}'"
     :bad_name(word) => "'{word}' isn't a name, which is made of a-z, 0-9, '.', '_' and '-'"
     :bad_email(word) => "'{word}' isn't an email address"
+    :bad_date(word) => "'{word}' isn't a real date written as YYYY-MM-DD"
+    :empty_period => "the 'until' date has to be later than the 'from' date"
     :repeated_user(name) => "user {name} is declared twice"
     :undeclared(missing) => "{missing.describe()} isn't declared"
   }

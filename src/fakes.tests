@@ -1,8 +1,11 @@
-// The fake mail sender, and helpers for reading what it was given.
+// The fake mail sender, helpers for reading what it was given, and the day on which tests plan.
 import codec
 import sha256
 import smtp
+import time { Date }
 import ./mail_out { Mailer }
+
+pub const today = Date { year: 2027, month: 1, day: 7 }
 
 pub data FakeMailer { sent: List<smtp.Mail> = [] }
 

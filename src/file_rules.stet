@@ -1,7 +1,8 @@
 // What the administrator's file says, in the terms that the parser's claims use. It follows
 // README.md, and calls none of the parser's code. None of this is compiled.
+import time { Date }
 import ./accounts { Accounts, Name, Resource }
-import ./accounts_file { Line }
+import ./accounts_file { Line, Period }
 
 // A line's words, up to any comment.
 pub spec fn words_in(line: [u8]) -> [List<u8>] {
@@ -14,6 +15,26 @@ spec fn spells_resource(word: [u8], resource: Resource) -> Bool {
     :group(name) => word == "group:" + name
     :outside(name) => word == name and not word.starts_with("group:")
   }
+}
+
+spec fn spells_date(word: [u8], date: Date) -> Bool { time.parsed_date(word) == date }
+
+spec fn spells_period(words: [List<u8>], period: Period) -> Bool {
+  match (period.from, period.until) {
+    (none, none) => words.is_empty()
+    (some(from), none) => words.size == 2 and words[0] == "from" and spells_date(words[1], from)
+    (none, some(until)) => words.size == 2 and words[0] == "until" and spells_date(words[1], until)
+    (some(from), some(until)) => words.size == 4
+      and words[0] == "from"
+      and spells_date(words[1], from)
+      and words[2] == "until"
+      and spells_date(words[3], until)
+      and from < until
+  }
+}
+
+pub spec fn is_within(day: Date, period: Period) -> Bool {
+  (if period.from is some(from) { from <= day }) and if period.until is some(until) { day < until }
 }
 
 // Whether this is what the line's text says.
@@ -40,13 +61,18 @@ pub spec fn says(text: [u8], line: Line) -> Bool {
       and spells_resource(words[3], grant.resource)
       and words[4] == "to"
       and words[5] == grant.group
+    :suspend(user, period) => words.size >= 2
+      and words[0] == "suspend"
+      and words[1] == user
+      and spells_period(words[2..], period)
   }
 }
 
-// The accounts have what the line asks for.
+// The accounts have what the line asks for. A suspension depends on the day, so it has its own
+// claim.
 pub spec fn includes(accounts: Accounts, line: Line) -> Bool {
   match line {
-    :blank => false
+    :blank | :suspend(_, _) => false
     :user(name, contact) => accounts.users.get(name) == contact
     :group(name) => accounts.groups.has(name)
     :role(name) => accounts.roles.has(name)
@@ -79,6 +105,7 @@ pub spec fn is_declared_in(line: Line, lines: [Line]) -> Bool {
     :grant(grant) => lines.has(:role(grant.role))
       and lines.has(:group(grant.group))
       and if grant.resource is :group(target) { lines.has(:group(target)) }
+    :suspend(user, _) => any other in lines { declares_user(other, user) }
     :blank | :user(_, _) | :group(_) | :role(_) => true
   }
 }

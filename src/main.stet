@@ -3,6 +3,7 @@ import cli
 import io
 import smtp
 import system
+import time { Date }
 import ./accounts { Accounts }
 import ./accounts_file
 import ./delivery { Delivery }
@@ -22,6 +23,7 @@ data Options {
   yes: Bool,            // carry out the plan without asking
   from: Text?,          // the sender of welcome messages, needed unless it's a dry run
   outbox: cli.File?,    // write welcome messages to this folder, and not to the relay in $SMTP
+  today: Date?,         // plan for this day, written as YYYY-MM-DD, and not for today's date in UTC
 }
 
 Options is cli.Cli {
@@ -29,6 +31,7 @@ Options is cli.Cli {
   directory as "--directory FOLDER"
   from as "--from ADDRESS"
   outbox as "--outbox FOLDER"
+  today as "--today DATE"
 }
 
 // Ends the command early, with a message for the administrator.
@@ -81,12 +84,21 @@ fn reconcile(options: Options) {
   // There's one plan, which is made from the file and the directory that the options name.
   claim planner.plan.calls.size <= 1
   claim before planner.plan(current, wanted) {
-    (any read_wanted(file) returned found {
+    (any read_wanted(file, _) returned found {
       file == options.file.path() and identical(found, wanted)
     })
       and any read_current(folder) returned found {
         folder == options.directory.path() and identical(found, current)
       }
+  }
+
+  // It's for the day that the options name, or else for the date in UTC at the start.
+  claim before read_wanted(_, today) {
+    if options.today is some(day) {
+      today == day
+    } else {
+      Clock.now.calls.size == 1 and any Clock.now() returned now { today == time.date(now) }
+    }
   }
 
   // That plan is the only one that's printed, and it's printed before the question is asked.
@@ -118,7 +130,8 @@ fn reconcile(options: Options) {
     }
   }
 
-  wanted = read_wanted(options.file.path())
+  today = options.today else time.date(Clock.now())
+  wanted = read_wanted(options.file.path(), today)
   current = read_current(options.directory.path())
   steps = planner.plan(current, wanted)
   if steps.is_empty() {
@@ -145,17 +158,17 @@ fn reconcile(options: Options) {
   }
 }
 
-fn read_wanted(file: Path) -> Accounts {
+fn read_wanted(file: Path, today: Date) -> Accounts {
   claim if succeeds {
     any io.read_text(path, _) returned text {
-      path == file and any accounts_file.parse(parsed) returned wanted {
-        parsed == text and identical(wanted, result)
+      path == file and any accounts_file.parse(parsed, day) returned wanted {
+        parsed == text and day == today and identical(wanted, result)
       }
     }
   }
 
   text = io.read_text(file) catch e { fail cannot_start("{e}") }
-  accounts_file.parse(text) catch mistake { fail cannot_start(mistake.describe()) }
+  accounts_file.parse(text, today) catch mistake { fail cannot_start(mistake.describe()) }
 }
 
 fn read_current(folder: Path) -> Snapshot {

@@ -2,7 +2,7 @@
 import tasks
 import server/scenarios {
   CommandResult, becomes_true, count_files_containing, read_file, remove_file, run_command,
-  start_command, write_file, checkpoint, power_loss, mail_relay_address, set_peer,
+  start_command, write_file, checkpoint, power_loss, mail_relay_address, set_peer, move_clock,
 }
 import ./fake_directory { FakeDirectory }
 import ./fakes { FakeMailer, hash_of, it_desk, password_in }
@@ -23,6 +23,13 @@ test "a file that's missing or has a mistake is refused" with scenarios {
 
     write_file("accounts", "group ops\nmember ann of ops\n")
     expect run_command(command) == refused("line 2: user ann isn't declared")
+
+    write_file(
+      "accounts",
+      "user ann ann@example.com\nsuspend ann from 2027-03-01 until 2027-03-01\n",
+    )
+    expect run_command("accounts --directory ldap --dry-run --today 2027-01-07")
+      == refused("line 2: the 'until' date has to be later than the 'from' date")
   })
 }
 
@@ -208,6 +215,68 @@ test "a file that's edited at the prompt doesn't change the plan that runs" with
 
     write_file("accounts", ann_in_ops)
     expect run_command(command) == CommandResult { stdout: nothing_to_do }
+  })
+}
+
+test "a bad --today is refused" with scenarios {
+  day = each("2027-02-29", "2027-3-1", "2027-03-01T00:00:00Z", "monday")
+  with_machine(() => {
+    write_file("accounts", ann_in_ops)
+    result = run_command("{command} --today {day} {each("--yes", "--dry-run")}")
+    expect result.exit_code == 2 and result.stdout == "" and result.stderr.contains("--today")
+  })
+}
+
+test "today is the date in UTC when the run starts" with scenarios {
+  with_machine(() => {
+    tomorrow = time.date(Clock.now() + 24h)
+    write_file("accounts", "user ann ann@example.com\nsuspend ann until {tomorrow}\n")
+    move_clock(tomorrow.start_of_day() - 1m - Clock.now())
+    waiting = start_command(command)
+    expect becomes_true(1s, () => waiting.stdout().contains("Type yes"))
+
+    move_clock(1m)
+    waiting.type_text("yes\n")
+    expect waiting.wait_for_exit(1m) == 0
+    expect steps_in(waiting.stdout(), "Done: ")
+      == ["create suspended user ann as <ann@example.com>"]
+    expect steps_in(run_command("{command} --yes").stdout, "Done: ")
+      == ["restore user ann", "mail ann a temporary password at ann@example.com"]
+  })
+}
+
+test "in a directory from before there were suspensions, everyone is active" with scenarios {
+  with_machine(() => {
+    saved = [
+      `{"create_user":["ann",{"email":"ann@example.com","full_name":""}]}`,
+      `{"create_user":["bob",{"email":"bob@example.com","full_name":""}]}`,
+      `{"create_user":["cy",{"email":"cy@example.com","full_name":""}]}`,
+      `{"set_password":["ann","sha256:5d5d5d5d5d5d5d5d5d5d5d5d5d5d5d5d5d5d5d5d5d5d5d5d5d5d5d5d5d5d5d5d"]}`,
+    ]
+
+    write_file("ldap/journal.jsonl", saved.join("\n") + "\n")
+    write_file(
+      "accounts",
+      """
+        suspend ann
+        suspend bob from 2028-02-29
+        suspend cy until 2028-02-29
+        user bob bob@example.com
+        user ann ann@example.com
+        user cy cy@example.com
+        """,
+    )
+
+    expect run_command("accounts --directory ldap --dry-run --today 2028-02-29") == CommandResult {
+      stdout: """
+        Plan: 3 steps
+          1. suspend user bob
+          2. suspend user ann
+          3. mail cy a temporary password at cy@example.com
+        This was a dry run, so nothing was changed.
+
+        """,
+    }
   })
 }
 

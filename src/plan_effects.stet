@@ -1,4 +1,5 @@
 // What steps do to a directory, and proofs of what a plan therefore does. None of this is compiled.
+import time { Date }
 import ./accounts { Accounts, Contact, Dependency, Grant, Member, Name }
 import ./accounts_file { parse }
 import ./directory { Change, Snapshot }
@@ -549,17 +550,23 @@ pub proof fn no_unwanted_access(
 
 // If any line of the file starts with `user NAME` or `group NAME`, the plan doesn't delete that
 // user or group, whatever else is on the line.
-pub proof fn keeps_what_the_file_names(text: Str, current: Snapshot, at: Int, name: Name) {
+pub proof fn keeps_what_the_file_names(
+  text: Str,
+  today: Date,
+  current: Snapshot,
+  at: Int,
+  name: Name,
+) {
   spec lines = text.trim_prefix("\u{feff}").lines()
   spec words = words_in(lines[at])
 
   require 0 <= at < lines.size, words.size >= 2, words[1] == name
 
-  claim if parse(text) returns wanted and words[0] == "user" {
+  claim if parse(text, today) returns wanted and words[0] == "user" {
     not plan(current, wanted).has(:change(:delete_user(name)))
   }
 
-  claim if parse(text) returns wanted and words[0] == "group" {
+  claim if parse(text, today) returns wanted and words[0] == "group" {
     not plan(current, wanted).has(:change(:remove_group(name)))
   }
 }

@@ -1,8 +1,13 @@
 import ./accounts_file { parse }
+import ./fakes { today }
 
 fn plan_text(current: Str, wanted: Str, awaiting_welcome: [Name] = []) -> List<Text> {
-  snapshot = Snapshot { accounts: parse(current), awaiting_welcome: Set.of(awaiting_welcome) }
-  plan(snapshot, parse(wanted)).map(step => step.describe())
+  snapshot = Snapshot {
+    accounts: parse(current, today),
+    awaiting_welcome: Set.of(awaiting_welcome),
+  }
+
+  plan(snapshot, parse(wanted, today)).map(step => step.describe())
 }
 
 test "a plan has every kind of step, in order" {
@@ -61,24 +66,23 @@ test "a user who leaves before being welcomed gets no mail" {
   expect plan_text("user ann ann@example.com", "", ["ann"]) == ["delete user ann"]
 }
 
-fn plan_suspending(current: Str, before: [Name], wanted: Str, after: [Name]) -> List<Text> {
-  snapshot = Snapshot { accounts: Accounts { ..parse(current), suspended: Set.of(before) } }
-  plan(snapshot, Accounts { ..parse(wanted), suspended: Set.of(after) })
-    .map(step => step.describe())
-}
-
 test "suspensions come first and restorations last, in the order of the user lines" {
   current = """
     user ann ann@example.com
     user bob bob@example.com
     user cy cy@example.com
     user di di@example.com
+    suspend cy
+    suspend di
     group ops
     role admin
     grant admin on db to ops
     """
 
   wanted = """
+    suspend ann
+    suspend bob
+    suspend fay
     user di di@example.com
     user cy cy@example.com
     user eve eve@example.com
@@ -92,7 +96,7 @@ test "suspensions come first and restorations last, in the order of the user lin
     grant admin on wiki to ops
     """
 
-  expect plan_suspending(current, ["cy", "di"], wanted, ["ann", "bob", "fay"]) == [
+  expect plan_text(current, wanted) == [
     "suspend user bob",
     "suspend user ann",
     "revoke admin on db from ops",
@@ -110,5 +114,5 @@ test "suspensions come first and restorations last, in the order of the user lin
 }
 
 test "a suspended user whom the file doesn't name is deleted without being restored" {
-  expect plan_suspending("user ann ann@example.com", ["ann"], "", []) == ["delete user ann"]
+  expect plan_text("user ann ann@example.com\nsuspend ann", "") == ["delete user ann"]
 }

@@ -1,7 +1,7 @@
 import ./accounts { Accounts, Grant }
 import ./accounts_file { parse }
 import ./fake_directory { FakeDirectory }
-import ./fakes { FakeMailer, field_in, hash_of, it_desk, password_in }
+import ./fakes { FakeMailer, field_in, hash_of, it_desk, password_in, today }
 
 with Directory = FakeDirectory.new(), Mailer = FakeMailer {}
 
@@ -21,13 +21,13 @@ type Fact =
 
 // Reads a file that states these facts, and declares whatever they refer to.
 fn accounts_of(facts: [Fact]) -> Accounts {
-  var text = "", domains = Map<Person, Domain>(), suspended = Set<Name>()
+  var text = "", domains = Map<Person, Domain>()
   for fact in facts {
     match fact {
       :user(user, domain) => domains[user] = domain
       :suspend(user) => {
         if not domains.has(user) { domains[user] = :com }
-        suspended.add(user.name)
+        text.add("suspend {user.name}\n")
       }
       :group(group) => text.add("group {group.name}\n")
       :role(role) => text.add("role {role.name}\n")
@@ -48,7 +48,7 @@ fn accounts_of(facts: [Fact]) -> Accounts {
     text.add("user {user.name} {user.name}@example.{domain.name}\n")
   }
 
-  Accounts { ..parse(text), suspended }
+  parse(text, today)
 }
 
 // The changes that fill an empty directory. A test makes them without going through the port, so
@@ -259,9 +259,9 @@ test "over many runs, a suspended user gains nothing, and a welcome waits" (atte
 
 test "a member who is leaving a group never gets its new grant" {
   start = "user bob bob@example.com\ngroup ops\nrole admin\n"
-  for setup in changes_to_build(parse(start + "member bob of ops")) { Directory.make(setup) }
+  for setup in changes_to_build(parse(start + "member bob of ops", today)) { Directory.make(setup) }
 
-  expect reconcile(parse(start + "grant admin on db to ops")) is none
+  expect reconcile(parse(start + "grant admin on db to ops", today)) is none
   expect before Directory.apply(change) {
     if change is :grant(_) {
       Directory.apply(:remove_member(accounts.Member { user: "bob", group: "ops" })) returned :done
