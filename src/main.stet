@@ -4,13 +4,14 @@ import io
 import smtp
 import system
 import time { Date }
-import ./accounts { Accounts }
+import ./accounts { Accounts, Name }
 import ./accounts_file
 import ./delivery { Delivery }
 import ./directory { Directory, Snapshot }
 import ./journal
 import ./mail_out { Mailer }
 import ./plan_effects { model_of }
+import ./plan_rules { deletes_active }
 import ./planner { Step }
 import ./runner
 
@@ -24,6 +25,7 @@ data Options {
   from: Text?,          // the sender of welcome messages, needed unless it's a dry run
   outbox: cli.File?,    // write welcome messages to this folder, and not to the relay in $SMTP
   today: Date?,         // plan for this day, written as YYYY-MM-DD, and not for today's date in UTC
+  delete_active: Bool,  // allow a plan that deletes users who aren't suspended
 }
 
 Options is cli.Cli {
@@ -74,12 +76,30 @@ spec fn is_printed_plan(steps: [Step]) -> Bool {
   planner.plan returned steps and print_plan(steps) returned _
 }
 
+// The plan deletes no active user, or the administrator has allowed that.
+spec fn deletions_are_allowed(options: Options) -> Bool {
+  options.delete_active or any planner.plan(current, _) returned steps {
+    every user: Name { not deletes_active(steps, current, user) }
+  }
+}
+
 fn reconcile(options: Options) {
   // Nothing is changed or mailed in a dry run, or before the plan has been confirmed.
   claim before open_unchanged(_, _) { may_go_ahead(options) }
   claim before carry_out(_, _) { may_go_ahead(options) }
   claim never uses files except [files.read, journal.read, journal.sync, open_unchanged, carry_out]
   claim never uses network except [carry_out]
+
+  // If the plan may not delete an active user and does, nothing is asked, no step runs, and even a
+  // dry run fails.
+  claim before confirm() { deletions_are_allowed(options) }
+  claim before carry_out(_, _) { deletions_are_allowed(options) }
+  claim if succeeds { deletions_are_allowed(options) }
+
+  // That refusal comes once the plan has been printed, and never with --delete-active.
+  claim before refuse_active_deletions(steps, _) {
+    is_printed_plan(steps) and not options.delete_active
+  }
 
   // There's one plan, which is made from the file and the directory that the options name.
   claim planner.plan.calls.size <= 1
@@ -145,6 +165,7 @@ fn reconcile(options: Options) {
   }
 
   print_plan(steps)
+  if not options.delete_active { refuse_active_deletions(steps, current) }
   if options.dry_run { return print("This was a dry run, so nothing was changed.") }
 
   sender = read_sender(options)
@@ -189,6 +210,20 @@ fn read_current(folder: Path) -> Snapshot {
   // The folder's name may have been mistyped, and then everyone would be welcomed again.
   print("There's no directory in that folder yet, so this starts from an empty one.")
   Snapshot {}
+}
+
+// A file that was cut short would otherwise delete everyone who is missing from it.
+fn refuse_active_deletions(steps: [Step], current: Snapshot) {
+  claim succeeds == every user: Name { not deletes_active(steps, current, user) }
+
+  users = planner.active_deletions(steps, current)
+  first = users.first() else return
+  count = users.size.with_noun("active user", "active users")
+  fail Stop {
+    exit_code: 5,
+    message: "the plan would delete {count}, starting with {first}, so nothing was changed. "
+      + "Suspend them first, or pass --delete-active.",
+  }
 }
 
 fn read_sender(options: Options) -> smtp.Address {

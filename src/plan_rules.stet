@@ -75,3 +75,9 @@ pub spec fn is_whole_phase(
     steps.has(step) == (phase(step) == number and is_needed(step, current, wanted))
   }
 }
+
+pub spec fn deletes_active(steps: [Step], current: Snapshot, user: Name) -> Bool {
+  steps.has(:change(:delete_user(user)))
+    and current.accounts.users.has(user)
+    and not current.accounts.suspended.has(user)
+}

@@ -2,7 +2,9 @@
 import printf
 import ./accounts { Accounts, Contact, Name }
 import ./directory { Change, Snapshot }
-import ./plan_rules { has_no_repeats, is_in_order, is_needed, is_whole_phase, phase }
+import ./plan_rules {
+  deletes_active, has_no_repeats, is_in_order, is_needed, is_whole_phase, phase,
+}
 
 pub type Step = change(Change) | welcome(Name, Contact)
 
@@ -143,6 +145,19 @@ fn users_only_in(these: Accounts, others: Accounts) -> List<Name> {
   claim has_no_repeats(result)
 
   these.users.keys().filter(name => not others.users.has(name))
+}
+
+// The users whom these steps delete though they're active in the directory, in the steps' order.
+pub fn active_deletions(steps: [Step], current: Snapshot) -> List<Name> {
+  claim every name: Name { result.has(name) == deletes_active(steps, current, name) }
+
+  steps.filter_map(step => {
+    if step is :change(:delete_user(name)) and current.accounts.is_active(name) {
+      name
+    } else {
+      none
+    }
+  })
 }
 
 pub fn Step.describe(self) -> Text {

@@ -61,9 +61,23 @@ test "$(ls -l outbox ldap | grep -c '^-rw-------')" = 1001
 
 # Half of the company leaves, and as many people join.
 write_company 500 1499
-expect_exit 0 provision --yes
+expect_exit 5 provision --yes
+expect_text err '500 active users, starting with user0,'
+expect_exit 0 provision --yes --delete-active
 test "$(grep -c '^Done: .* delete user ' out)" = 500
 test "$(ls outbox | wc -l)" -eq 1500
 
 expect_exit 0 provision
 expect_text out 'Nothing to do'
+
+# Everyone is suspended by the real clock, and then half come back and the others are deleted.
+awk '$1 == "user" { print "suspend " $2 " from 2000-01-01" }' accounts > suspensions
+cat suspensions >> accounts
+expect_exit 0 provision --yes
+test "$(grep -c '^Done: .* suspend user ' out)" = 1000
+
+write_company 1000 1499
+expect_exit 0 provision --yes
+test "$(grep -c '^Done: .* delete user ' out)" = 500
+test "$(grep -c '^Done: .* restore user ' out)" = 500
+test "$(ls outbox | wc -l)" -eq 1500
