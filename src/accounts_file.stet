@@ -2,7 +2,8 @@
 import time { Date }
 import ./accounts { Accounts, Contact, Dependency, Email, Grant, Member, Name, Resource }
 import ./file_rules {
-  includes, is_printable, is_well_formed, is_within, repeats_no_user, says, words_in,
+  includes, is_declared_in, is_printable, is_well_formed, is_within, repeats_no_user, says,
+  words_in,
 }
 
 pub type Problem =
@@ -108,10 +109,42 @@ pub fn parse(text: Str, today: Date) -> Accounts {
           and if is_declaration(other) { lines.has(other) } else { lines[..index].has(other) })
     }
 
+    invariant every user: Name {
+      wanted.suspended.has(user) == any earlier in lines[..index] { suspends(earlier, user, today) }
+    }
+
+    invariant every earlier in lines[..index] {
+      if earlier is :suspend(user, _) { wanted.users.has(user) }
+    }
+
+    prove every meant: List<Line> {
+      if is_well_formed(texts, meant) { is_declared_in(line, lines) }
+    }
+
+    prove every name: Name {
+      if lines.has(:group(name)) { includes(wanted, :group(name)) }
+    }
+
+    prove every name: Name {
+      if lines.has(:role(name)) { includes(wanted, :role(name)) }
+    }
+
+    prove every other in lines {
+      if other is :user(name, _) { includes(wanted, other) and wanted.users.has(name) }
+    }
+
     if line is :member(member) {
+      prove every dependency: Dependency {
+        if is_declared_in(line, lines) and member.uses_of(dependency) > 0 { wanted.has(dependency) }
+      }
+
       check_declared(wanted, member.dependencies(), index + 1)
       wanted.members.add(member)
     } else if line is :grant(grant) {
+      prove every dependency: Dependency {
+        if is_declared_in(line, lines) and grant.uses_of(dependency) > 0 { wanted.has(dependency) }
+      }
+
       check_declared(wanted, grant.dependencies(), index + 1)
       wanted.grants.add(grant)
     } else if line is :suspend(user, period) {
@@ -121,6 +154,10 @@ pub fn parse(text: Str, today: Date) -> Accounts {
   }
 
   wanted
+}
+
+spec fn suspends(line: Line, user: Name, day: Date) -> Bool {
+  line is :suspend(name, period) and name == user and is_within(day, period)
 }
 
 spec fn is_declaration(line: Line) -> Bool { line is :user(_, _) | :group(_) | :role(_) }
@@ -163,6 +200,8 @@ fn read_declarations(lines: [Line]) -> Accounts {
 }
 
 fn check_declared(declared: Accounts, dependencies: [Dependency], line_number: Int) {
+  claim succeeds == every dependency in dependencies { declared.has(dependency) }
+
   if declared.first_missing(dependencies) is some(missing) {
     fail Mistake { line_number, problem: :undeclared(missing) }
   }

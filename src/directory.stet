@@ -14,6 +14,11 @@ pub data Snapshot {
   awaiting_welcome: Set<Name> = Set(),
 }
 
+// A user who hasn't been created yet will need one too.
+pub fn Snapshot.owes_welcome(self, user: Name) -> Bool {
+  not @accounts.users.has(user) or @awaiting_welcome.has(user)
+}
+
 pub type Change =
   | revoke(Grant)
   | remove_member(Member)

@@ -1,5 +1,5 @@
 // A directory in memory. Like a real one, it refuses a change that comes out of order.
-import ./accounts { Accounts, Dependency, Grant, Member, Name }
+import ./accounts { Accounts, Contact, Dependency, Grant, Member, Name }
 import ./directory { Change, Directory, Refusal, Snapshot }
 import ./plan_effects { model_of }
 
@@ -102,11 +102,10 @@ pub fn FakeDirectory.make(edit self, change: Change) {
       @check_present([:user(name)])
       @snapshot.accounts.users[name] = contact
     }
-    :create_user(name, contact) | :create_suspended_user(name, contact) => {
-      if @snapshot.accounts.users.has(name) { fail Refusal.already_there }
-      @snapshot.accounts.users[name] = contact
-      @snapshot.awaiting_welcome.add(name)
-      if change is :create_suspended_user(_, _) { @snapshot.accounts.suspended.add(name) }
+    :create_user(name, contact) => @add_user(name, contact)
+    :create_suspended_user(name, contact) => {
+      @add_user(name, contact)
+      @snapshot.accounts.suspended.add(name)
     }
     :suspend_user(name) => {
       @check_present([:user(name)])
@@ -134,6 +133,12 @@ pub fn FakeDirectory.make(edit self, change: Change) {
       @snapshot.awaiting_welcome.swap_remove(name)
     }
   }
+}
+
+fn FakeDirectory.add_user(edit self, name: Name, contact: Contact) {
+  if @snapshot.accounts.users.has(name) { fail Refusal.already_there }
+  @snapshot.accounts.users[name] = contact
+  @snapshot.awaiting_welcome.add(name)
 }
 
 fn FakeDirectory.check_present(self, dependencies: [Dependency]) {

@@ -18,6 +18,20 @@ pub spec data Model {
 }
 
 pub spec fn model_of(snapshot: Snapshot) -> Model {
+  opaque
+
+  // Proofs are much quicker with these than with the lists of keys below.
+  spec held = snapshot.accounts
+  claim every name: Name { result.users.get(name) == held.users.get(name) }
+  claim every name: Name { result.suspended.has(name) == held.suspended.has(name) }
+  claim every name: Name { result.groups.has(name) == held.groups.has(name) }
+  claim every name: Name { result.roles.has(name) == held.roles.has(name) }
+  claim every member: Member { result.members.has(member) == held.members.has(member) }
+  claim every grant: Grant { result.grants.has(grant) == held.grants.has(grant) }
+  claim every name: Name {
+    result.awaiting_welcome.has(name) == snapshot.awaiting_welcome.has(name)
+  }
+
   Model {
     users: SpecMap.of(snapshot.accounts.users),
     suspended: SpecSet.of(snapshot.accounts.suspended.keys()),
@@ -113,6 +127,10 @@ pub spec fn Model.after_step(self, step: Step) -> Model {
   }
 }
 
+pub spec fn Model.is_active(self, user: Name) -> Bool {
+  @users.has(user) and not @suspended.has(user)
+}
+
 // Whether a membership or a grant still depends on it.
 pub spec fn Model.is_in_use(self, dependency: Dependency) -> Bool {
   (any member: Member { @members.has(member) and member.uses_of(dependency) > 0 })
@@ -150,6 +168,11 @@ pub spec fn after_steps(start: Snapshot, steps: [Step]) -> Model {
 
 spec fn are_needed(steps: [Step], current: Snapshot, wanted: Accounts) -> Bool {
   every step in steps { is_needed(step, current, wanted) }
+}
+
+spec fn creates(steps: [Step], name: Name, contact: Contact) -> Bool {
+  steps.has(:change(:create_user(name, contact)))
+    or steps.has(:change(:create_suspended_user(name, contact)))
 }
 
 // Each `track_` lemma says what has become of one thing after any of the needed steps have run.
@@ -207,8 +230,7 @@ proof fn track_user(current: Snapshot, wanted: Accounts, steps: [Step], name: Na
   require are_needed(steps, current, wanted)
 
   spec is_touched = if wanted.users.get(name) is some(contact) {
-    steps.has(:change(:create_user(name, contact)))
-      or steps.has(:change(:update_user(name, contact)))
+    creates(steps, name, contact) or steps.has(:change(:update_user(name, contact)))
   } else {
     steps.has(:change(:delete_user(name)))
   }
@@ -219,27 +241,53 @@ proof fn track_user(current: Snapshot, wanted: Accounts, steps: [Step], name: Na
   if steps.size > 0 { track_user(current, wanted, steps[..steps.size - 1], name) }
 }
 
+proof fn track_suspension(current: Snapshot, wanted: Accounts, steps: [Step], name: Name) {
+  require are_needed(steps, current, wanted)
+
+  spec is_touched = if wanted.users.get(name) is some(contact) {
+    creates(steps, name, contact)
+      or steps.has(:change(:suspend_user(name)))
+      or steps.has(:change(:restore_user(name)))
+  } else {
+    steps.has(:change(:delete_user(name)))
+  }
+
+  claim after_steps(current, steps).suspended.has(name)
+    == if is_touched {
+      wanted.users.has(name) and wanted.suspended.has(name)
+    } else {
+      current.accounts.suspended.has(name)
+    }
+
+  if steps.size > 0 {
+    track_suspension(current, wanted, steps[..steps.size - 1], name)
+  }
+}
+
 proof fn track_welcome(current: Snapshot, wanted: Accounts, steps: [Step], name: Name) {
   require are_needed(steps, current, wanted), is_in_order(steps), wanted.users.has(name)
 
   spec contact = wanted.users[name]
   claim after_steps(current, steps).awaiting_welcome.has(name)
     == (not steps.has(:welcome(name, contact))
-      and (current.awaiting_welcome.has(name) or steps.has(:change(:create_user(name, contact)))))
+      and (current.awaiting_welcome.has(name) or creates(steps, name, contact)))
 
   if steps.size > 0 {
     track_welcome(current, wanted, steps[..steps.size - 1], name)
   }
 }
 
-// The directory holds just the wanted accounts, and none of them is owed a welcome.
+// The directory holds just the wanted accounts, and no active user is owed a welcome.
 pub spec fn Model.matches(self, wanted: Accounts) -> Bool {
   (every name: Name { @users.get(name) == wanted.users.get(name) })
+    and (every name: Name {
+      if @users.has(name) { @suspended.has(name) == wanted.suspended.has(name) }
+    })
     and (every name: Name { @groups.has(name) == wanted.groups.has(name) })
     and (every name: Name { @roles.has(name) == wanted.roles.has(name) })
     and (every member: Member { @members.has(member) == wanted.members.has(member) })
     and (every grant: Grant { @grants.has(grant) == wanted.grants.has(grant) })
-    and (every name: Name { not (wanted.users.has(name) and @awaiting_welcome.has(name)) })
+    and (every name: Name { not (@is_active(name) and @awaiting_welcome.has(name)) })
 }
 
 spec fn is_plan(steps: [Step], current: Snapshot, wanted: Accounts) -> Bool {
@@ -253,6 +301,12 @@ proof fn reaches_wanted(current: Snapshot, wanted: Accounts, steps: [Step]) {
   end = after_steps(current, steps)
   prove every name: Name { end.users.get(name) == wanted.users.get(name) } by {
     track_user(current, wanted, steps, name)
+  }
+
+  prove every name: Name {
+    if wanted.users.has(name) { end.suspended.has(name) == wanted.suspended.has(name) }
+  } by {
+    track_suspension(current, wanted, steps, name)
   }
 
   prove every name: Name { end.groups.has(name) == wanted.groups.has(name) } by {
@@ -272,7 +326,9 @@ proof fn reaches_wanted(current: Snapshot, wanted: Accounts, steps: [Step]) {
   }
 
   prove every name: Name {
-    not (wanted.users.has(name) and end.awaiting_welcome.has(name))
+    if wanted.users.has(name) and not wanted.suspended.has(name) {
+      not end.awaiting_welcome.has(name)
+    }
   } by {
     track_welcome(current, wanted, steps, name)
   }
@@ -381,8 +437,14 @@ proof fn accepts_next_step(current: Snapshot, wanted: Accounts, steps: [Step], a
     is_unused_when_deleted(current, wanted, steps, at, :user(name))
   }
 
-  if step is :change(:update_user(name, _) | :create_user(name, _)) {
+  if step
+      is :change(:update_user(name, _) | :create_user(name, _) | :create_suspended_user(name, _)) {
     track_user(current, wanted, done, name)
+  }
+
+  if step is :change(:suspend_user(name) | :restore_user(name)) {
+    track_user(current, wanted, done, name)
+    track_suspension(current, wanted, done, name)
   }
 
   if step is :change(:create_group(name)) { track_group(current, wanted, done, name) }
@@ -419,7 +481,7 @@ proof fn track_need(current: Snapshot, wanted: Accounts, done: [Step], left: Sna
   require are_needed(done, current, wanted), is_in_order(done)
   require model_of(left).is_same(after_steps(current, done))
   require if step is :welcome(name, contact) and done.has(step) {
-    current.accounts.users.has(name) or done.has(:change(:create_user(name, contact)))
+    current.accounts.users.has(name) or creates(done, name, contact)
   }
 
   claim is_needed(step, left, wanted) == (is_needed(step, current, wanted) and not done.has(step))
@@ -439,6 +501,11 @@ proof fn track_need(current: Snapshot, wanted: Accounts, done: [Step], left: Sna
 
   if step is :change(:delete_user(name) | :update_user(name, _) | :create_user(name, _)) {
     track_user(current, wanted, done, name)
+  }
+
+  if step is :change(:create_suspended_user(name, _) | :suspend_user(name) | :restore_user(name)) {
+    track_user(current, wanted, done, name)
+    track_suspension(current, wanted, done, name)
   }
 
   if step is :welcome(name, _) and wanted.users.has(name) {

@@ -125,8 +125,7 @@ fn welcomes(current: Snapshot, wanted: Accounts) -> List<Step> {
   claim is_whole_phase(result, 7, current, wanted)
 
   wanted.users.keys()
-    .filter(name => not current.accounts.users.has(name) or current.awaiting_welcome.has(name))
-    .filter(name => wanted.is_active(name))
+    .filter(name => not wanted.suspended.has(name) and current.owes_welcome(name))
     .map(name => Step.welcome(name, wanted.users[name]))
 }
 
