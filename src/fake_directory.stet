@@ -18,6 +18,12 @@ pub type FakeDirectory {
       == uses_of(dependency, @snapshot.accounts.members, @snapshot.accounts.grants)
   }
 
+  // The users who have a password are just those who aren't owed a welcome.
+  claim every user: Name {
+    @password_hashes.has(user)
+      == (@snapshot.accounts.users.has(user) and not @snapshot.awaiting_welcome.has(user))
+  }
+
 spec fn count_in(dependents: Map<Dependency, Int>, dependency: Dependency) -> Int {
   dependents.get(dependency) else 0
 }

@@ -603,6 +603,29 @@ test "whatever fails, a rerun finishes the job and repeats no step that ran" wit
   })
 }
 
+test "whatever fails, only the joiner whose day has come is welcomed" with scenarios {
+  with_relay(() => {
+    staff = "user ann ann@example.com\nuser bob bob@example.com\n"
+    write_file("accounts", staff)
+    expect run_command(relay_command).exit_code == 0
+    write_file("accounts", staff + "suspend bob\nuser di di@example.com\nsuspend di")
+    expect run_command(relay_command).exit_code == 0
+
+    // Ann goes on leave, Bob comes back, Di starts, and Eve's account is prepared.
+    joiners = "user di di@example.com\nuser eve eve@example.com\n"
+    write_file("accounts", staff + joiners + "suspend ann\nsuspend eve")
+    since = checkpoint()
+    _ = simulate(() => run_command(relay_command))
+    power_loss()
+    expect not run_command("{relay_command} --dry-run").stdout.contains("suspend user eve")
+
+    expect run_command(relay_command).exit_code == 0
+    expect run_command(relay_command) == CommandResult { stdout: nothing_to_do }
+    welcomes = since.outgoing_calls("MAIL di@example.com").size
+    expect 1 <= welcomes <= 2 and since.outgoing_calls("MAIL").size == welcomes
+  })
+}
+
 test "whatever fails, a password only works if its message is safe in the outbox" with scenarios {
   with_machine(() => {
     write_file("accounts", "user ann ann@example.com\n")

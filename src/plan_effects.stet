@@ -3,8 +3,9 @@ import time { Date }
 import ./accounts { Accounts, Contact, Dependency, Grant, Member, Name }
 import ./accounts_file { parse }
 import ./directory { Change, Snapshot }
+import ./fake_directory { FakeDirectory }
 import ./file_rules { words_in }
-import ./plan_rules { has_no_repeats, is_in_order, is_needed, phase }
+import ./plan_rules { deletes_active, has_no_repeats, is_in_order, is_needed, phase }
 import ./planner { Step, plan }
 
 pub spec data Model {
@@ -613,6 +614,98 @@ pub proof fn no_unwanted_access(
   split_by_phase(current, wanted, steps, steps_run)
   track_member(current, wanted, steps[..steps_run], member)
   track_grant(current, wanted, steps[..steps_run], grant)
+}
+
+// The member's user holds the grant's role through it. A suspended user holds none.
+spec fn Model.gives_role(self, member: Member, grant: Grant) -> Bool {
+  member.group == grant.group
+    and @members.has(member)
+    and @grants.has(grant)
+    and @is_active(member.user)
+}
+
+// Nor has anyone got back, by being restored, a role that the file doesn't give them today.
+pub proof fn no_unwanted_role(
+  current: Snapshot,
+  wanted: Accounts,
+  steps_run: Int,
+  member: Member,
+  grant: Grant,
+) {
+  spec steps = plan(current, wanted)
+
+  require wanted.is_consistent(), 0 <= steps_run < steps.size
+  require after_steps(current, steps[..steps_run]).gives_role(member, grant)
+
+  claim model_of(current).gives_role(member, grant)
+    or (wanted.members.has(member)
+      and wanted.grants.has(grant)
+      and not wanted.suspended.has(member.user))
+
+  split_by_phase(current, wanted, steps, steps_run)
+  track_member(current, wanted, steps[..steps_run], member)
+  track_grant(current, wanted, steps[..steps_run], grant)
+  track_user(current, wanted, steps[..steps_run], member.user)
+  track_suspension(current, wanted, steps[..steps_run], member.user)
+}
+
+// No step makes active, gives a role to or welcomes someone whom the file suspends today.
+pub proof fn suspended_user_gains_nothing(
+  current: Snapshot,
+  wanted: Accounts,
+  at: Int,
+  user: Name,
+) {
+  spec steps = plan(current, wanted)
+
+  require wanted.is_consistent(), wanted.suspended.has(user), 0 <= at < steps.size
+
+  spec earlier = after_steps(current, steps[..at])
+  spec later = earlier.after_step(steps[at])
+  claim if later.is_active(user) { earlier.is_active(user) }
+  claim every member: Member, grant: Grant {
+    if member.user == user and later.gives_role(member, grant) { earlier.gives_role(member, grant) }
+  }
+
+  claim not (steps[at] is :welcome(name, _) and name == user)
+
+  split_by_phase(current, wanted, steps, at)
+  track_user(current, wanted, steps[..at], user)
+  track_suspension(current, wanted, steps[..at], user)
+}
+
+// Their welcome isn't forgotten, so the plan that restores them has it.
+pub proof fn welcome_waits(current: Snapshot, wanted: Accounts, user: Name) {
+  require wanted.is_consistent(), wanted.suspended.has(user)
+  require not current.accounts.users.has(user) or current.awaiting_welcome.has(user)
+
+  spec steps = plan(current, wanted)
+  claim after_steps(current, steps).awaiting_welcome.has(user)
+
+  track_welcome(current, wanted, steps, user)
+}
+
+// If a plan passes the check on deletions, each user is suspended at the moment they're deleted.
+pub proof fn deleted_user_is_suspended(current: Snapshot, wanted: Accounts, at: Int, user: Name) {
+  spec steps = plan(current, wanted)
+
+  require 0 <= at < steps.size, steps[at] == :change(:delete_user(user))
+  require not deletes_active(steps, current, user)
+
+  claim after_steps(current, steps[..at]).suspended.has(user)
+
+  split_by_phase(current, wanted, steps, at)
+  track_suspension(current, wanted, steps[..at], user)
+}
+
+// A password changes only when it's set or its user is deleted. No plan does either to someone who
+// has one and is still in the file, whether it suspends them, restores them or does neither.
+pub proof fn password_is_kept(fake: FakeDirectory, wanted: Accounts, user: Name) {
+  require fake.password_hashes.has(user), wanted.users.has(user)
+  claim every step in plan(fake.snapshot, wanted) {
+    not (step is :welcome(name, _) | :change(:set_password(name, _) | :delete_user(name))
+      and name == user)
+  }
 }
 
 // If any line of the file starts with `user NAME` or `group NAME`, the plan doesn't delete that
