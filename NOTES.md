@@ -50,7 +50,8 @@
   that a crash tore. The next plan then has those steps again.
 - The journal has no checksums. One that's cut short, or edited into other valid lines, is believed,
   and the next plan redoes the lost steps, welcomes included.
-- In a directory made before there were suspensions, everyone is active.
+- In a directory made before there were suspensions, everyone is active. A build from that time takes
+  a directory in which anyone has ever been suspended for a damaged one.
 - A control character in the directory is printed as U+FFFD.
 - If a run is killed, even by Ctrl-C, the step after the last `Done` may have run too. The next plan
   shows which. The outbox may be left with a hidden, private file whose password never works.

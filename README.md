@@ -17,7 +17,7 @@ List the wanted accounts in a file, such as accounts.txt:
     grant admin on db/prod to ops
     grant admin on group:ops to ops
 
-Every member of a group holds the roles that are granted to it. A resource is any word, and
+Every active member of a group holds the roles that are granted to it. A resource is any word, and
 `group:NAME` is one of the file's own groups. A user's full name is optional. The names of users,
 groups and roles are made of a-z, 0-9, `.`, `_` and `-`. **Whatever the file doesn't name is removed.**
 
@@ -39,6 +39,33 @@ then reports each step as `Done`, `Failed` or `Not run`. After a failure, run it
 `--outbox` writes each welcome message to a private .eml file. To send them, leave it out, and set
 `SMTP` to a relay's `HOST:PORT`, and `SMTP_LOGIN` to `user:password@HOST` if it needs a login.
 
+### Joiners, leavers and leave
+    # A joiner: the account is prepared now, and starts to work on the first day.
+    user cy cy@example.com Cy Young
+    suspend cy until 2027-02-01
+
+    # A leaver: the account stops working on this day. Remove all of Bob's lines later to delete it.
+    user bob bob@example.com Bob Hart
+    suspend bob from 2027-03-01
+
+    # On leave, and back on 1 September. `suspend ann` alone lasts until you remove the line.
+    suspend ann from 2027-03-01 until 2027-09-01
+
+A `suspend` line covers its `from` day and those after it, up to but not including its `until` day.
+A user is suspended if any of their lines covers today, which is the date in UTC. They then hold no
+role, but keep their password, and their address, name and memberships still follow the file. A
+joiner's welcome waits, and is sent when they're restored, to the address that they have then.
+
+**A date takes effect only when the command is run.** Bob's account works until there's a run on or
+after 1 March. `--today DATE` replaces today in any run, so add `--dry-run` if you only want a preview:
+
+    out/provision accounts.txt --directory company --dry-run --today 2027-03-01
+
+**Only suspended users are deleted.** A plan that would delete anyone who is active in the directory
+is printed and then refused, even in a dry run or with `--yes`. Suspend them in one run and remove
+their lines for a later one, or pass `--delete-active`.
+
+### Exit codes
 | Exit code | Meaning |
 |-|-|
 | 0 | The plan was carried out, there was nothing to do, or it was a dry run |
@@ -46,25 +73,36 @@ then reports each step as `Done`, `Failed` or `Not run`. After a failure, run it
 | 2 | No step ran, because of a problem with the options, the file or the directory |
 | 3 | Output couldn't be written. The error names the last step that ran, if any did |
 | 4 | The plan wasn't confirmed |
+| 5 | No step ran, because the plan would delete an active user |
 
 ## What's proved
 **The file**
 - The wanted accounts are all that the file's lines say, and nothing else. No line is skipped, and a
-  file with no mistake is accepted. The libraries decide what's a line, a word or an email address.
+  file with no mistake is accepted. The libraries decide what's a line, a word, a date or an email
+  address.
+- A user is meant to be suspended just if one of their `suspend` lines covers today. Whether a file is
+  accepted doesn't depend on the day.
 - If a line starts with `user NAME` or `group NAME`, the plan doesn't delete that user or group.
 
-**The plan,** for any directory and any file that's accepted
+**The plan,** for any directory and any file that's accepted, on any one day
 - The directory accepts each step when its turn comes. It then holds the wanted accounts, and
   planning again yields no steps.
 - A group is removed only after every grant that depends on it, and a user is added to a group only
   after both exist.
 - Wherever a plan stops, nobody holds a role that they neither had before nor are meant to have.
+- No step makes active, gives a role to or welcomes someone whom the file suspends today. A welcome
+  that they're owed is still owed afterward, and is in the plan once they're meant to be active.
+- No step sets the password of someone who has one, so suspending and restoring leave it as it is.
+- Suspensions come before every other step, and restorations after every other change.
 - Wherever a plan stops, the next plan for the same file has all the steps that didn't run, and no
   others. A step that's reported as `Failed` counts as run if the directory made its change.
 
 **A run**
-- It makes one plan, from the file and the directory that the command line names. The steps that
-  run are that plan's, and they're all printed before it asks you or runs any.
+- It makes one plan, from the file and the directory that the command line names, for `--today`
+  or else the date in UTC. The steps that run are that plan's, and they're all printed before it asks
+  you or runs any.
+- Without `--delete-active`, if the plan would delete an active user, nothing is asked, no step runs
+  and the exit code isn't 0, even in a dry run. No other plan gets that refusal.
 - No step runs in a dry run, or without `--yes` or the answer `yes`.
 - Steps are tried in order, and none is tried after a failure. Each is truly reported as `Done`,
   `Failed` or `Not run`, unless the output is lost or the run is killed.
@@ -77,7 +115,7 @@ then reports each step as `Done`, `Failed` or `Not run`. After a failure, run it
   That gives the same user the hash of the same password, and changes nobody else's.
 
 **The directory**
-- It never holds a membership or a grant whose user, group or role is missing.
+- It never holds a suspension, a membership or a grant whose user, group or role is missing.
 - A change is only done once its line has been added to the journal and synced. A refused one changes
   nothing.
 - A journal of accepted changes reads back as the accounts that they made and the welcomes that are
@@ -102,6 +140,8 @@ the directory and the mail sender, and that none of this program's modules but m
 ## What's only tested
 - The wording of the plan, the report and the errors, the line that a mistake is reported on, and
   which nonzero exit code a failure gets.
+- The order among several suspensions or restorations, and the count and the name in the error about
+  deleting active users.
 - That passwords are random, that a message is delivered, and that the mail senders and their
   library keep the password out of logs and errors, even if a relay quotes it back.
 - Refusing a damaged journal or a file with control characters, and keeping the directory's control
@@ -113,4 +153,5 @@ the directory and the mail sender, and that none of this program's modules but m
 - TLS and a login, against a small stand-in for a relay. Nothing tests a real mail server.
 
 With 50,000 users, planning took under a second. Creating them all took 160,001 steps and a little
-over two minutes, since each step waits for the disk.
+over two minutes, since each step waits for the disk. Suspending or restoring them all took 10 to 15
+seconds.
