@@ -347,7 +347,7 @@ pub proof fn nothing_left_to_plan(current: Snapshot, wanted: Accounts) {
   require model_of(current).matches(wanted)
   claim plan(current, wanted).is_empty() by {
     steps = plan(current, wanted)
-    prove every step: Step { not is_needed(step, current, wanted) } by { cases step }
+    prove every step: Step { not is_needed(step, current, wanted) }
     prove if steps.size > 0 { steps.has(steps[0]) }
   }
 }
@@ -670,7 +670,6 @@ pub proof fn suspended_user_gains_nothing(
   claim not (steps[at] is :welcome(name, _) and name == user)
 
   split_by_phase(current, wanted, steps, at)
-  track_user(current, wanted, steps[..at], user)
   track_suspension(current, wanted, steps[..at], user)
 }
 
@@ -694,7 +693,6 @@ pub proof fn deleted_user_is_suspended(current: Snapshot, wanted: Accounts, at: 
 
   claim after_steps(current, steps[..at]).suspended.has(user)
 
-  split_by_phase(current, wanted, steps, at)
   track_suspension(current, wanted, steps[..at], user)
 }
 
