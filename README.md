@@ -57,7 +57,7 @@ role, but keep their password, and their address, name and memberships still fol
 joiner's welcome waits, and is sent when they're restored, to the address that they have then.
 
 **A date takes effect only when the command is run.** Bob's account works until there's a run on or
-after 1 March. `--today DATE` replaces today in any run, so add `--dry-run` if you only want a preview:
+after 1 March. `--today DATE` replaces today in any run, so add `--dry-run` for just a preview:
 
     out/provision accounts.txt --directory company --dry-run --today 2027-03-01
 
@@ -80,8 +80,8 @@ their lines for a later one, or pass `--delete-active`.
 - The wanted accounts are all that the file's lines say, and nothing else. No line is skipped, and a
   file with no mistake is accepted. The libraries decide what's a line, a word, a date or an email
   address.
-- A user is meant to be suspended just if one of their `suspend` lines covers today. Whether a file is
-  accepted doesn't depend on the day.
+- A user is meant to be suspended just if one of their `suspend` lines covers today. A line with an
+  undeclared user, a bad date, or an `until` that isn't later than its `from` is refused on any day.
 - If a line starts with `user NAME` or `group NAME`, the plan doesn't delete that user or group.
 
 **The plan,** for any directory and any file that's accepted, on any one day
