@@ -1,15 +1,17 @@
 # Notes
 
 ## Open questions
-- **Should a file that has lost its `suspend` lines be refused too?** It isn't, since removing the line
-  is also how I end a suspension. So a file that's cut short just before them restores those users,
-  and only the confirmation stands in the way. Keeping each below its `user` line narrows that gap.
+- **What should `--only` do when it would give its user a role that my file doesn't?** Say the file
+  adds Ann to ops, or restores her while she's in it, and also drops one of ops's grants. The ticket
+  leaves that `revoke` for a later run, so Ann would gain the role, against rule 7. Rule 7 wins, and
+  such a run is refused. The other way to keep it is to run the `revoke` too, but that would take the
+  role from the rest of ops in a run that's meant for Ann alone.
 
 ## Rules that must always hold
-"Planning again" and "a rerun" mean on the same day.
+"Planning again" and "a rerun" mean on the same day, and with the same `--only`.
 
 1. After a plan has run, the directory holds just what my file says, and planning again finds nothing
-   to do.
+   to do. With `--only`, that goes for its user's account and memberships.
 2. A group is removed only after every grant that depends on it is gone, and a user joins a group
    only after both exist.
 3. A temporary password reaches the mail-out step exactly once, and is in no plan, log or error.
@@ -21,6 +23,10 @@
    mailed a password by it.
 9. Without `--delete-active`, no run deletes an active user.
 10. Suspending and restoring someone never changes a password that they already have.
+11. A run with `--only` creates, updates, suspends, restores, deletes and mails no other user, and
+    leaves their memberships alone.
+12. A run with `--only` and then a full one, on the same file and day, if both finish, leave just what
+    my file says, and welcome nobody twice.
 
 ## Other rules
 - A plan has suspensions first, then removals, additions, restorations and welcomes. So someone who
@@ -33,10 +39,18 @@
   repeated, and users may share an address.
 - A `suspend` line is a mistake, whatever today is, if its user isn't declared, a date isn't a real one
   written as YYYY-MM-DD (in the years 0000 to 9999), or its `until` isn't later than its `from`.
+- A file that has lost its `suspend` lines isn't refused. It restores those users.
 - A user is known by name. A new address or full name is an update, and sends no mail. A new name
   deletes the account and creates another, so it's refused like any deletion if the old one is active.
 - Someone who gets a deleted user's name inherits nothing, not even a suspension.
-- A plan that deletes an active user is refused before `--from` or the mail settings are looked at.
+- A plan that deletes an active user, or would break rule 7, is refused before `--from` or the mail
+  settings are looked at.
+- `--only` isn't refused over a role that my file gives its user through any group, or that they hold
+  through a group that they stay in. It is over one that they'd lose by leaving a group, and get back
+  by joining another.
+- `--only` given twice is refused even if it names the same user. Any other option may be repeated,
+  and the last one counts.
+- The count of steps that are left out has commas, as the count of steps does: `(3,197 left out)`.
 - The directory is given a password's hash after the message has gone. A password is never saved or
   sent again, so after a welcome fails halfway, the rerun mails a new one. The newest one works.
 - Correcting an address cancels no password. To cancel one, delete the user and add them again.
