@@ -1,7 +1,7 @@
 // What a plan has to be, in the terms that the planner's claims use. None of this is compiled.
-import ./accounts { Accounts, Name }
+import ./accounts { Accounts, Member, Name }
 import ./directory { Snapshot }
-import ./planner { Step }
+import ./planner { Scope, Step }
 
 // Whether the step closes a gap between the directory and the wanted accounts.
 pub spec fn is_needed(step: Step, current: Snapshot, wanted: Accounts) -> Bool {
@@ -36,6 +36,25 @@ pub spec fn is_needed(step: Step, current: Snapshot, wanted: Accounts) -> Bool {
 
 spec fn is_kept(user: Name, held: Accounts, wanted: Accounts) -> Bool {
   held.users.has(user) and wanted.users.has(user)
+}
+
+// The user whose account or membership the step changes, or whom it mails.
+pub spec fn user_of(step: Step) -> Name? {
+  match step {
+    :change(:create_user(name, _) | :create_suspended_user(name, _)) => name
+    :change(:update_user(name, _) | :delete_user(name)) => name
+    :change(:suspend_user(name) | :restore_user(name)) => name
+    :change(:add_member(member) | :remove_member(member)) => member.user
+    :change(:set_password(name, _)) | :welcome(name, _) => name
+    else => none
+  }
+}
+
+// A run for one user has their own steps, and creates the groups that they join.
+pub spec fn is_in_scope(step: Step, scope: Scope, wanted: Accounts) -> Bool {
+  :only(user) = scope else return true
+  user_of(step) == user
+    or (step is :change(:create_group(group)) and wanted.members.has(Member { user, group }))
 }
 
 // Every step of one phase comes before any step of the next.

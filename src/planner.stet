@@ -1,12 +1,15 @@
 // Works out the steps that take a directory to the wanted accounts.
 import printf
-import ./accounts { Accounts, Contact, Name }
+import ./accounts { Accounts, Contact, Member, Name }
 import ./directory { Change, Snapshot }
 import ./plan_rules {
-  deletes_active, has_no_repeats, is_in_order, is_needed, is_whole_phase, phase,
+  deletes_active, has_no_repeats, is_in_order, is_in_scope, is_needed, is_whole_phase, phase,
 }
 
 pub type Step = change(Change) | welcome(Name, Contact)
+
+// Whose steps a run carries out.
+pub type Scope = everyone | only(Name)
 
 // Suspensions and removals come first, so that a run that stops halfway hasn't given a new grant to
 // a member who is about to leave. Restorations wait for the other changes, so that nobody comes
@@ -144,6 +147,27 @@ fn users_only_in(these: Accounts, others: Accounts) -> List<Name> {
   claim has_no_repeats(result)
 
   these.users.keys().filter(name => not others.users.has(name))
+}
+
+// The steps of a full plan that a run with this scope carries out.
+pub fn limit(take steps: List<Step>, scope: Scope, wanted: Accounts) -> List<Step> {
+  claim result == (old steps).filter(step => is_in_scope(step, scope, wanted))
+
+  if scope is :only(user) { steps.retain(step => step.is_for(user, wanted)) }
+  steps
+}
+
+fn Step.is_for(self, user: Name, wanted: Accounts) -> Bool {
+  match self {
+    :change(:create_user(name, _) | :create_suspended_user(name, _) | :update_user(name, _)) =>
+      name == user
+    :change(:suspend_user(name) | :restore_user(name) | :delete_user(name)) => name == user
+    :change(:set_password(name, _)) | :welcome(name, _) => name == user
+    :change(:add_member(member) | :remove_member(member)) => member.user == user
+    // A new group has no members yet, so they're about to join it.
+    :change(:create_group(group)) => wanted.members.has(Member { user, group })
+    :change(:remove_group(_) | :create_role(_) | :remove_role(_) | :grant(_) | :revoke(_)) => false
+  }
 }
 
 // The users whom these steps delete though they're active in the directory, in the steps' order.

@@ -116,3 +116,64 @@ test "suspensions come first and restorations last, in the order of the user lin
 test "a suspended user whom the file doesn't name is deleted without being restored" {
   expect plan_text("user ann ann@example.com\nsuspend ann", "") == ["delete user ann"]
 }
+
+fn steps_for(user: Name, current: Str, wanted: Str) -> List<Text> {
+  accounts = parse(wanted, today)
+  steps = plan(Snapshot { accounts: parse(current, today) }, accounts)
+  limit(steps, :only(user), accounts).map(step => step.describe())
+}
+
+test "a plan for one user has their steps in order, and creates just the groups that they join" {
+  current = """
+    user ann ann@example.com
+    user bob bob@example.com
+    user cy cy@example.com
+    user di di@example.com
+    suspend bob
+    group ops
+    role viewer
+    member ann of ops
+    member cy of ops
+    grant viewer on db to ops
+    """
+
+  wanted = """
+    user ann ann@example.com Ann Lee
+    user bob bob@example.com
+    user di di@example.com
+    user eve eve@example.com
+    user fay fay@example.com
+    suspend ann
+    suspend fay
+    group ann
+    group qa
+    group dev
+    role admin
+    member ann of dev
+    member eve of dev
+    member eve of qa
+    grant admin on db to dev
+    """
+
+  expect steps_for("ann", current, wanted) == [
+    "suspend user ann",
+    "remove ann from ops",
+    "update user ann to Ann Lee <ann@example.com>",
+    "create group dev",
+    "add ann to dev",
+  ]
+
+  expect steps_for("bob", current, wanted) == ["restore user bob"]
+  expect steps_for("cy", current, wanted) == ["remove cy from ops", "delete user cy"]
+  expect steps_for("di", current, wanted).is_empty()
+  expect steps_for("eve", current, wanted) == [
+    "create user eve as <eve@example.com>",
+    "create group qa",
+    "create group dev",
+    "add eve to dev",
+    "add eve to qa",
+    "mail eve a temporary password at eve@example.com",
+  ]
+
+  expect steps_for("fay", current, wanted) == ["create suspended user fay as <fay@example.com>"]
+}

@@ -257,6 +257,52 @@ test "over many runs, a suspended user gains nothing, and a welcome waits" (atte
   }
 }
 
+fn plan_only(user: Name, wanted: Accounts) -> List<Step> {
+  planner.limit(plan_for(wanted), :only(user), wanted)
+}
+
+// A user's details, whether they're suspended, and their groups.
+fn account_in(state: Accounts, user: Name) -> (Contact?, Bool, Set<Name>) {
+  groups = state.members.filter(member => member.user == user).map(member => member.group)
+  (state.users.get(user), state.suspended.has(user), Set.of(groups))
+}
+
+test "a run for one user leaves the others alone, and a full run does the rest" (
+  from: [Fact],
+  to: [Fact],
+  person: Person,
+  steps_run_before: StepLimit,
+) {
+  for setup in changes_to_build(accounts_of(from)) { Directory.make(setup) }
+  wanted = accounts_of(to)
+  user: Name = person.name
+
+  // An earlier run was killed, so some users may still be owed a welcome.
+  expect run(plan_for(wanted).first_items(steps_run_before), it_desk(), _ => {}) is none
+  Mailer.sent.clear()
+
+  before = copy Directory.snapshot
+  passwords = copy Directory.password_hashes
+  expect run(plan_only(user, wanted), it_desk(), _ => {}) is none
+
+  after = copy Directory.snapshot.accounts
+  expect account_in(after, user) == account_in(wanted, user) and plan_only(user, wanted).is_empty()
+  expect after.roles == before.accounts.roles and after.grants == before.accounts.grants
+  expect after.groups == before.accounts.groups.union(account_in(wanted, user).2)
+  expect Mailer.sent.all(message => field_in(message.text, "User name: ") == user)
+  for other in Person.all {
+    if other == person { continue }
+    expect account_in(after, other.name) == account_in(before.accounts, other.name)
+    expect Directory.password_hashes.get(other.name) == passwords.get(other.name)
+  }
+
+  expect reconcile(wanted) is none
+  expect Directory.snapshot.accounts == wanted and plan_for(wanted).is_empty()
+  owed = wanted.users.keys().filter(name => wanted.is_active(name) and not passwords.has(name))
+  welcomed: List<Name> = Mailer.sent.map(message => field_in(message.text, "User name: "))
+  expect welcomed.sorted() == owed.sorted()
+}
+
 test "a member who is leaving a group never gets its new grant" {
   start = "user bob bob@example.com\ngroup ops\nrole admin\n"
   for setup in changes_to_build(parse(start + "member bob of ops", today)) { Directory.make(setup) }
