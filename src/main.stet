@@ -12,7 +12,7 @@ import ./journal
 import ./mail_out { Mailer }
 import ./plan_effects { model_of }
 import ./plan_rules { deletes_active }
-import ./planner { Step }
+import ./planner { Scope, Step }
 import ./runner
 
 // Makes a directory match FILE, which lists the wanted accounts. It prints a plan, and asks before
@@ -26,6 +26,7 @@ data Options {
   outbox: cli.File?,    // write welcome messages to this folder, and not to the relay in $SMTP
   today: Date?,         // plan for this day, written as YYYY-MM-DD, and not for today's date in UTC
   delete_active: Bool,  // allow a plan that deletes users who aren't suspended
+  only: Text?,          // plan only this user's steps, and leave the others for a later run
 }
 
 Options is cli.Cli {
@@ -34,6 +35,7 @@ Options is cli.Cli {
   from as "--from ADDRESS"
   outbox as "--outbox FOLDER"
   today as "--today DATE"
+  only as "--only NAME"
 }
 
 // Ends the command early, with a message for the administrator.
@@ -73,27 +75,33 @@ spec fn may_go_ahead(options: Options) -> Bool {
 
 // These steps are the plan, and they've been printed in full.
 spec fn is_printed_plan(steps: [Step]) -> Bool {
-  planner.plan returned steps and print_plan(steps) returned _
+  planner.limit returned steps and print_plan(steps, _, _) returned _
 }
 
 // The plan deletes no active user, or the administrator has allowed that.
 spec fn deletions_are_allowed(options: Options) -> Bool {
-  options.delete_active or any planner.plan(current, _) returned steps {
-    every user: Name { not deletes_active(steps, current, user) }
+  options.delete_active or any planner.plan(current, _) returned _ {
+    any planner.limit(_, _, _) returned steps {
+      every user: Name { not deletes_active(steps, current, user) }
+    }
   }
+}
+
+spec fn is_scope_of(options: Options, scope: Scope) -> Bool {
+  if scope is :only(user) { options.only == user } else { options.only is none }
 }
 
 fn reconcile(options: Options) {
   // Nothing is changed or mailed in a dry run, or before the plan has been confirmed.
   claim before open_unchanged(_, _) { may_go_ahead(options) }
-  claim before carry_out(_, _) { may_go_ahead(options) }
+  claim before carry_out(_, _, _) { may_go_ahead(options) }
   claim never uses files except [files.read, journal.read, journal.sync, open_unchanged, carry_out]
   claim never uses network except [carry_out]
 
   // If the plan may not delete an active user and does, nothing is asked, no step runs, and even a
   // dry run fails.
   claim before confirm() { deletions_are_allowed(options) }
-  claim before carry_out(_, _) { deletions_are_allowed(options) }
+  claim before carry_out(_, _, _) { deletions_are_allowed(options) }
   claim if succeeds { deletions_are_allowed(options) }
 
   // That refusal comes once the plan has been printed, and never with --delete-active.
@@ -121,13 +129,21 @@ fn reconcile(options: Options) {
     }
   }
 
-  // That plan is the only one that's printed, and it's printed before the question is asked.
-  claim before print_plan(steps) { planner.plan returned steps }
+  // It's limited once, to the user whom --only names, and otherwise it's kept whole.
+  claim planner.limit.calls.size <= 1
+  claim before planner.limit(full_plan, scope, wanted) {
+    is_scope_of(options, scope) and any planner.plan(_, planned_for) returned steps {
+      steps == full_plan and identical(planned_for, wanted)
+    }
+  }
+
+  // What's left is the only plan that's printed, and it's printed before the question is asked.
+  claim before print_plan(steps, _, _) { planner.limit returned steps }
   claim before confirm() { print_plan returned _ }
 
   // It's carried out once, on that same directory, which still holds what the plan was made from.
-  claim before carry_out(steps, _) { is_printed_plan(steps) and carry_out never called }
-  claim before carry_out(_, _) {
+  claim before carry_out(steps, _, _) { is_printed_plan(steps) and carry_out never called }
+  claim before carry_out(_, _, _) {
     any planner.plan(current, _) returned _ {
       any open_unchanged(folder, planned_from) returned _ {
         folder == options.directory.path() and identical(planned_from, current)
@@ -144,16 +160,20 @@ fn reconcile(options: Options) {
 
   // Success means that the plan was carried out, unless it was empty or this is a dry run.
   claim if succeeds {
-    any planner.plan(_, _) returned steps {
+    any planner.limit(_, _, _) returned steps {
       steps.is_empty()
         or if options.dry_run { print_plan(steps) returned _ } else { carry_out(steps) returned _ }
     }
   }
 
+  refuse_repeated_only()
   today = options.today else time.date(Clock.now())
   wanted = read_wanted(options.file.path(), today)
   current = read_current(options.directory.path())
-  steps = planner.plan(current, wanted)
+  scope = choose_scope(options, current.accounts, wanted)
+  full_plan = planner.plan(current, wanted)
+  full_size = full_plan.size
+  steps = planner.limit(full_plan, scope, wanted)
   if steps.is_empty() {
     if not options.dry_run {
       journal.sync(options.directory.path()) catch e {
@@ -161,10 +181,13 @@ fn reconcile(options: Options) {
       }
     }
 
-    return print("Nothing to do: the directory matches the file.")
+    return print(match scope {
+      :everyone => "Nothing to do: the directory matches the file."
+      :only(user) => "Nothing to do for {user}."
+    })
   }
 
-  print_plan(steps)
+  print_plan(steps, scope, full_size - steps.size)
   if not options.delete_active { refuse_active_deletions(steps, current) }
   if options.dry_run { return print("This was a dry run, so nothing was changed.") }
 
@@ -175,7 +198,17 @@ fn reconcile(options: Options) {
   }
 
   with Directory = open_unchanged(options.directory.path(), current), Mailer = mailer {
-    carry_out(steps, sender)
+    carry_out(steps, scope, sender)
+  }
+}
+
+// cli would keep the last name and drop the first unseen. It can only reject repeats of every
+// option, and its help would say that a List can be repeated.
+fn refuse_repeated_only() {
+  args = Env.args()
+  options_end = args.find_where(arg => arg == "--") else args.size
+  if args[..options_end].count(arg => arg == "--only" or arg.starts_with("--only=")) > 1 {
+    fail cannot_start("--only was given twice")
   }
 }
 
@@ -210,6 +243,22 @@ fn read_current(folder: Path) -> Snapshot {
   // The folder's name may have been mistyped, and then everyone would be welcomed again.
   print("There's no directory in that folder yet, so this starts from an empty one.")
   Snapshot {}
+}
+
+// A mistyped name would otherwise have nothing to do, and a leaver would seem to be locked out.
+fn choose_scope(options: Options, held: Accounts, wanted: Accounts) -> Scope {
+  claim if succeeds { is_scope_of(options, result) }
+  claim succeeds
+    == if options.only is some(name) {
+      Name.of(name) is some(user) and (wanted.users.has(user) or held.users.has(user))
+    }
+
+  name = options.only else return :everyone
+  if Name.of(name) is some(user) and (wanted.users.has(user) or held.users.has(user)) {
+    return :only(user)
+  }
+
+  fail cannot_start("there's no user '{name}' in the file or the directory")
 }
 
 // A file that was cut short would otherwise delete everyone who is missing from it.
@@ -287,7 +336,7 @@ spec fn has_status(index: Int, status: Status) -> Bool {
   }
 }
 
-fn carry_out(steps: [Step], sender: smtp.Address) {
+fn carry_out(steps: [Step], scope: Scope, sender: smtp.Address) {
   // It runs these steps and no others, in order, and succeeds only if they all ran.
   claim before runner.run_step(step, _) {
     steps.get(runner.run_step.calls.size) == step and runner.run_step never failed
@@ -319,9 +368,12 @@ fn carry_out(steps: [Step], sender: smtp.Address) {
   })
 
   stopped = outcome else {
-    return print("The directory now matches the file.") catch stop {
-      fail stop.after_step(steps.size)
+    ending = match scope {
+      :everyone => "The directory now matches the file."
+      :only(user) => "The steps for {user} are done."
     }
+
+    return print(ending) catch stop { fail stop.after_step(steps.size) }
   }
 
   failure = "step {stopped.index + 1} failed: {stopped.reason}. Run this again to do the rest."
@@ -348,7 +400,7 @@ fn report(status: Status, index: Int, step: Step) {
   print("{status.label}: {numbered(index, step)}")
 }
 
-fn print_plan(steps: [Step]) {
+fn print_plan(steps: [Step], scope: Scope, left_out: Int) {
   // After its heading, it has a line for each step, in order.
   claim before print(line) {
     number = print.calls.size
@@ -357,7 +409,12 @@ fn print_plan(steps: [Step]) {
 
   claim if succeeds { print.calls.size == steps.size + 1 and print never failed }
 
-  print("Plan: {steps.size.with_noun("step", "steps")}")
+  count = steps.size.with_noun("step", "steps")
+  print(match scope {
+    :everyone => "Plan: {count}"
+    :only(user) => "Plan for {user}: {count} ({left_out.with_commas()} left out)"
+  })
+
   for index, step in steps { print("  {numbered(index, step)}") }
 }
 

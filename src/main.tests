@@ -502,6 +502,170 @@ test "a user whom another run restores at the same time isn't deleted" with scen
   })
 }
 
+const three_joiners = """
+  user ann ann@example.com Ann Lee
+  user bob bob@example.com
+  user cy cy@example.com
+  group ops
+  role admin
+  member ann of ops
+  member bob of ops
+  grant admin on db to ops
+  """
+
+test "one user is let in, and later one is locked out, while the rest waits" with scenarios {
+  with_machine(() => {
+    write_file("accounts", three_joiners)
+    expect run_command("{command} --yes --only ann") == CommandResult {
+      stdout: """
+        There's no directory in that folder yet, so this starts from an empty one.
+        Plan for ann: 4 steps (7 left out)
+          1. create user ann as Ann Lee <ann@example.com>
+          2. create group ops
+          3. add ann to ops
+          4. mail ann a temporary password at ann@example.com
+        Done: 1. create user ann as Ann Lee <ann@example.com>
+        Done: 2. create group ops
+        Done: 3. add ann to ops
+        Done: 4. mail ann a temporary password at ann@example.com
+        The steps for ann are done.
+
+        """,
+    }
+
+    expect run_command("{command} --yes --only ann")
+      == CommandResult { stdout: "Nothing to do for ann.\n" }
+    expect run_command("{command} --yes") == carried_out([
+      "create user bob as <bob@example.com>",
+      "create user cy as <cy@example.com>",
+      "create role admin",
+      "add bob to ops",
+      "grant admin on db to ops",
+      "mail bob a temporary password at bob@example.com",
+      "mail cy a temporary password at cy@example.com",
+    ])
+
+    write_file(
+      "accounts",
+      """
+        user ann ann.lee@example.com Ann Lee
+        user bob bob@example.com
+        suspend bob
+        group ops
+        role admin
+        member ann of ops
+        """,
+    )
+
+    expect run_command("{command} --only bob", input: "yes\n") == CommandResult {
+      stdout: """
+        Plan for bob: 2 steps (3 left out)
+          1. suspend user bob
+          2. remove bob from ops
+        Type yes to carry out this plan.
+        Done: 1. suspend user bob
+        Done: 2. remove bob from ops
+        The steps for bob are done.
+
+        """,
+    }
+
+    expect run_command("{command} --yes --only cy") == CommandResult {
+      exit_code: 5,
+      stdout: "Plan for cy: 1 step (2 left out)\n  1. delete user cy\n",
+      stderr: deletion_refused("1 active user", "cy"),
+    }
+
+    bob_is_back = """
+      user ann ann.lee@example.com Ann Lee
+      user bob bob.hart@example.com Bob Hart
+      group ops
+      group dev
+      group hr
+      role admin
+      member ann of ops
+      member ann of dev
+      member bob of dev
+      grant admin on db to ops
+      grant admin on ci to dev
+      """
+
+    write_file("accounts", bob_is_back)
+    expect run_command("accounts --directory ldap --dry-run --only bob") == CommandResult {
+      stdout: """
+        Plan for bob: 4 steps (5 left out)
+          1. update user bob to Bob Hart <bob.hart@example.com>
+          2. create group dev
+          3. add bob to dev
+          4. restore user bob
+        This was a dry run, so nothing was changed.
+
+        """,
+    }
+
+    expect run_command("{command} --yes --only ops") == unknown_user("ops")
+
+    write_file("accounts", bob_is_back + "\nmember ann of sales\n")
+    expect run_command("{command} --yes --only bob")
+      == refused("line 12: group sales isn't declared")
+    expect count_files_containing("Temporary password") == 3
+  })
+}
+
+fn unknown_user(name: Str) -> CommandResult {
+  refused("there's no user '{name}' in the file or the directory")
+}
+
+test "--only takes one user, spelled as in the file or the directory" with scenarios {
+  with_machine(() => {
+    write_file("accounts", ann_in_ops)
+    expect run_command("{command} --yes").exit_code == 0
+    write_file("accounts", "user bob bob@example.com\n")
+    saved = read_file("ldap/journal.jsonl")
+
+    for name in ["Ann", "an", "ann,bob", ""] {
+      expect run_command("{command} --yes --only={name}") == unknown_user(name)
+    }
+
+    for twice in ["--only bob --only ann", "--only bob --only=bob", "--only=ann --yes --only=bob"] {
+      expect run_command("{command} --yes {twice}") == refused("--only was given twice")
+    }
+
+    // Another option may still be repeated, and a file's name isn't an option.
+    write_file("--only", "user bob bob@example.com\n")
+    expect run_command("--directory other --directory ldap --only bob --dry-run -- --only").stdout
+      .starts_with("Plan for bob: 2 steps (3 left out)\n")
+
+    expect run_command("{command} --only bob", input: "no\n").exit_code == 4
+    expect read_file("ldap/journal.jsonl") == saved
+
+    expect steps_in(run_command("{command} --yes --delete-active --only ann").stdout, "Done: ")
+      == ["remove ann from ops", "delete user ann"]
+    expect run_command("{command} --yes --only ann") == unknown_user("ann")
+  })
+}
+
+test "after a failure, a rerun with the same --only does the rest of those steps" with scenarios {
+  with_machine(() => {
+    write_file("accounts", ann_in_ops)
+    write_file("outbox", "This file is in the folder's way.")
+    failed = run_command("{command} --yes --only ann")
+    expect failed.exit_code == 1
+    expect failed.stdout.ends_with("Failed: 4. mail ann a temporary password at ann@example.com\n")
+
+    remove_file("outbox")
+    expect run_command("{command} --yes --only ann") == CommandResult {
+      stdout: """
+        Plan for ann: 1 step (0 left out)
+          1. mail ann a temporary password at ann@example.com
+        Done: 1. mail ann a temporary password at ann@example.com
+        The steps for ann are done.
+
+        """,
+    }
+  })
+}
+
 const relay_command = "accounts --directory ldap --from it@example.com --yes"
 
 fn with_relay(scene: fn()) {
@@ -675,6 +839,23 @@ test "two administrators who run at once don't repeat each other's steps" with s
   })
 }
 
+test "a run for one user and a full run at once welcome nobody twice" with scenarios {
+  with_relay(() => {
+    write_file("accounts", three_joiners)
+    since = checkpoint()
+    commands = [relay_command, "{relay_command} --only ann"]
+    results = simulate(only: [], () => tasks.map_index(2, index => run_command(commands[index])))
+    for result in results {
+      expect result.exit_code == 0 or result.stderr.contains("has changed since the plan was made")
+    }
+
+    expect run_command(relay_command).exit_code == 0
+    for user in ["ann", "bob", "cy"] {
+      expect since.outgoing_calls("MAIL {user}@example.com").size == 1
+    }
+  })
+}
+
 test "a plan that can't be shown isn't carried out" with scenarios {
   with_machine(() => {
     write_file("accounts", ann_in_ops)
@@ -728,7 +909,7 @@ test "wherever output is lost, the error says how far the run got"
   for _ in 0..lines_printed { Stdout.write_unbuffered.answer_next(:done) }
   Stdout.write_unbuffered.answer_next(:failed(:full))
 
-  carry_out(steps, it_desk()) catch stop {
+  carry_out(steps, :everyone, it_desk()) catch stop {
     ran = Directory.snapshot.accounts.groups.size
     expect stop.message.contains("output was lost")
     if Directory.apply.calls.size > ran {
