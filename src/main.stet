@@ -11,7 +11,7 @@ import ./directory { Directory, Snapshot }
 import ./journal
 import ./mail_out { Mailer }
 import ./plan_effects { model_of }
-import ./plan_rules { deletes_active }
+import ./plan_rules { deletes_active, gives_no_unwanted_role }
 import ./planner { Scope, Step }
 import ./runner
 
@@ -87,6 +87,15 @@ spec fn deletions_are_allowed(options: Options) -> Bool {
   }
 }
 
+// The plan isn't one that gives its user a role through a grant that's left to be revoked later.
+spec fn roles_are_allowed() -> Bool {
+  any planner.plan(current, wanted) returned _ {
+    any planner.limit(_, scope, _) returned _ {
+      gives_no_unwanted_role(scope, current.accounts, wanted)
+    }
+  }
+}
+
 spec fn is_scope_of(options: Options, scope: Scope) -> Bool {
   if scope is :only(user) { options.only == user } else { options.only is none }
 }
@@ -108,6 +117,10 @@ fn reconcile(options: Options) {
   claim before refuse_active_deletions(steps, _) {
     is_printed_plan(steps) and not options.delete_active
   }
+
+  // Whatever the options, the same goes for a plan that would give an unwanted role.
+  claim before confirm() { roles_are_allowed() }
+  claim before carry_out(_, _, _) { roles_are_allowed() }
 
   // There's one plan, which is made from the file and the directory that the options name.
   claim planner.plan.calls.size <= 1
@@ -189,6 +202,7 @@ fn reconcile(options: Options) {
 
   print_plan(steps, scope, full_size - steps.size)
   if not options.delete_active { refuse_active_deletions(steps, current) }
+  refuse_unwanted_role(scope, current.accounts, wanted)
   if options.dry_run { return print("This was a dry run, so nothing was changed.") }
 
   sender = read_sender(options)
@@ -273,6 +287,19 @@ fn refuse_active_deletions(steps: [Step], current: Snapshot) {
     message: "the plan would delete {count}, starting with {first}, so nothing was changed. "
       + "Suspend them first, or pass --delete-active.",
   }
+}
+
+// Revoking the grant here would take its role from the group's other members too.
+fn refuse_unwanted_role(scope: Scope, held: Accounts, wanted: Accounts) {
+  claim succeeds == gives_no_unwanted_role(scope, held, wanted)
+
+  :only(user) = scope else return
+  grant = planner.unwanted_gain(user, held, wanted) else return
+  fail cannot_start(
+    "the plan would give {user} a role that the file doesn't, since it leaves out "
+      + "'{Step.change(:revoke(grant)).describe()}', so nothing was changed. "
+      + "Run without --only, or keep that grant in the file for now."
+  )
 }
 
 fn read_sender(options: Options) -> smtp.Address {

@@ -666,6 +666,38 @@ test "after a failure, a rerun with the same --only does the rest of those steps
   })
 }
 
+test "--only gives nobody a role that the file has dropped, and still locks them out"
+    with scenarios {
+  flags = each("", "--yes", "--dry-run", "--yes --delete-active")
+  with_machine(() => {
+    staff = "user ann ann@example.com\nuser bob bob@example.com\ngroup ops\nrole admin\n"
+    grant = "grant admin on db to ops\n"
+    write_file("accounts", "{staff}{grant}member bob of ops\n")
+    expect run_command("{command} --yes").exit_code == 0
+    saved = read_file("ldap/journal.jsonl")
+
+    write_file("accounts", "{staff}member ann of ops\nmember bob of ops\nsuspend bob\n")
+    expect run_command("{command} --only ann {flags}", input: "yes\n") == CommandResult {
+      exit_code: 2,
+      stdout: "Plan for ann: 1 step (2 left out)\n  1. add ann to ops\n",
+      stderr: "provision: the plan would give ann a role that the file doesn't, since it leaves out "
+        + "'revoke admin on db from ops', so nothing was changed. "
+        + "Run without --only, or keep that grant in the file for now.\n",
+    }
+
+    expect read_file("ldap/journal.jsonl") == saved
+    expect steps_in(run_command("{command} --yes --only bob").stdout, "Done: ")
+      == ["suspend user bob"]
+
+    write_file("accounts", "{staff}member bob of ops\n")
+    expect run_command("{command} --yes --only bob").exit_code == 2
+
+    write_file("accounts", "{staff}{grant}member bob of ops\n")
+    expect steps_in(run_command("{command} --yes --only bob").stdout, "Done: ")
+      == ["restore user bob"]
+  })
+}
+
 const relay_command = "accounts --directory ldap --from it@example.com --yes"
 
 fn with_relay(scene: fn()) {

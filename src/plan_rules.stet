@@ -1,5 +1,5 @@
 // What a plan has to be, in the terms that the planner's claims use. None of this is compiled.
-import ./accounts { Accounts, Member, Name }
+import ./accounts { Accounts, Grant, Member, Name }
 import ./directory { Snapshot }
 import ./planner { Scope, Step }
 
@@ -99,4 +99,26 @@ pub spec fn deletes_active(steps: [Step], current: Snapshot, user: Name) -> Bool
   steps.has(:change(:delete_user(user)))
     and current.accounts.users.has(user)
     and not current.accounts.suspended.has(user)
+}
+
+// Once the user's own steps have run, this grant would give them its role on its resource. They
+// don't have that through a group that they stay in, and the file doesn't give it to them.
+pub spec fn is_unwanted_gain(grant: Grant, user: Name, held: Accounts, wanted: Accounts) -> Bool {
+  held.grants.has(grant)
+    and wanted.is_active(user)
+    and wanted.members.has(Member { user, group: grant.group })
+    and every other: Grant {
+      member = Member { user, group: other.group }
+      if other.role == grant.role
+          and other.resource == grant.resource
+          and wanted.members.has(member) {
+        not wanted.grants.has(other)
+          and not (held.grants.has(other) and held.members.has(member) and held.is_active(user))
+      }
+    }
+}
+
+pub spec fn gives_no_unwanted_role(scope: Scope, held: Accounts, wanted: Accounts) -> Bool {
+  :only(user) = scope else return true
+  every grant: Grant { not is_unwanted_gain(grant, user, held, wanted) }
 }

@@ -1,9 +1,10 @@
 // Works out the steps that take a directory to the wanted accounts.
 import printf
-import ./accounts { Accounts, Contact, Member, Name }
+import ./accounts { Accounts, Contact, Grant, Member, Name }
 import ./directory { Change, Snapshot }
 import ./plan_rules {
-  deletes_active, has_no_repeats, is_in_order, is_in_scope, is_needed, is_whole_phase, phase,
+  deletes_active, has_no_repeats, is_in_order, is_in_scope, is_needed, is_unwanted_gain,
+  is_whole_phase, phase,
 }
 
 pub type Step = change(Change) | welcome(Name, Contact)
@@ -168,6 +169,28 @@ fn Step.is_for(self, user: Name, wanted: Accounts) -> Bool {
     :change(:create_group(group)) => wanted.members.has(Member { user, group })
     :change(:remove_group(_) | :create_role(_) | :remove_role(_) | :grant(_) | :revoke(_)) => false
   }
+}
+
+// A full plan revokes grants before it adds or restores anyone, but a plan for one user revokes
+// none. This finds a grant that would therefore give them a role that they aren't meant to have.
+pub fn unwanted_gain(user: Name, held: Accounts, wanted: Accounts) -> Grant? {
+  claim if result is some(grant) {
+    is_unwanted_gain(grant, user, held, wanted)
+  } else {
+    every grant: Grant { not is_unwanted_gain(grant, user, held, wanted) }
+  }
+
+  if not wanted.is_active(user) { return none }
+
+  reached = grants_through(held.grants.keys(), user, wanted.members)
+  kept = if held.is_active(user) { grants_through(reached, user, held.members) } else { [] }
+  given = grants_through(wanted.grants.keys(), user, wanted.members)
+  allowed = Set.of((kept + given).map(grant => (grant.role, grant.resource)))
+  reached.first_where(grant => not allowed.has((grant.role, grant.resource)))
+}
+
+fn grants_through(grants: [Grant], user: Name, members: Set<Member>) -> List<Grant> {
+  grants.filter(grant => members.has(Member { user, group: grant.group }))
 }
 
 // The users whom these steps delete though they're active in the directory, in the steps' order.

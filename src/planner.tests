@@ -177,3 +177,25 @@ test "a plan for one user has their steps in order, and creates just the groups 
 
   expect steps_for("fay", current, wanted) == ["create suspended user fay as <fay@example.com>"]
 }
+
+// Each row adds lines to a directory in which ops and dev are admins of db, and to a file without
+// those grants. `gains_through` is the group that would give Ann that role against the file.
+table Case       | held: Str                        | wanted: Str                            | gains_through: Name? {
+  joins          | ""                               | "member ann of ops"                    | "ops"
+  restored       | "member ann of ops\nsuspend ann" | "member ann of ops"                    | "ops"
+  moves          | "member ann of ops"              | "member ann of dev"                    | "dev"
+  other_resource | ""                               | "member ann of ops\ngrant admin on ci to ops" | "ops"
+  other_group    | ""                               | "member ann of ops\ngrant admin on db to dev" | "ops"
+  stays          | "member ann of ops"              | "member ann of ops"                    | none
+  leaves         | "member ann of ops"              | ""                                     | none
+  suspended      | ""                               | "member ann of ops\nsuspend ann"       | none
+  has_it         | "member ann of ops"              | "member ann of ops\nmember ann of dev" | none
+  given_it       | ""                               | "member ann of ops\nmember ann of dev\ngrant admin on db to dev" | none
+}
+
+test "a grant that's waiting to be revoked only counts if it would give the user something new" {
+  case = each(Case.all)
+  start = "user ann ann@example.com\ngroup ops\ngroup dev\nrole admin\n"
+  held = parse("{start}grant admin on db to ops\ngrant admin on db to dev\n{case.held}", today)
+  expect unwanted_gain("ann", held, parse(start + case.wanted, today))?.group == case.gains_through
+}

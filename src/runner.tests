@@ -303,6 +303,26 @@ test "a run for one user leaves the others alone, and a full run does the rest" 
   expect welcomed.sorted() == owed.sorted()
 }
 
+test "a plan for one user is refused just if one of its steps would give an unwanted role" (
+  from: [Fact],
+  to: [Fact],
+  person: Person,
+) {
+  current = accounts_of(from)
+  wanted = accounts_of(to)
+  for setup in changes_to_build(current) { Directory.make(setup) }
+
+  var gave_unwanted_role = false
+  for step in plan_only(person.name, wanted) {
+    before = access_in(Directory.snapshot.accounts)
+    expect run([step], it_desk(), _ => {}) is none
+    gained = access_in(Directory.snapshot.accounts).difference(before)
+    if not access_in(wanted).has_all(gained) { gave_unwanted_role = true }
+  }
+
+  expect gave_unwanted_role == (planner.unwanted_gain(person.name, current, wanted) is not none)
+}
+
 test "a member who is leaving a group never gets its new grant" {
   start = "user bob bob@example.com\ngroup ops\nrole admin\n"
   for setup in changes_to_build(parse(start + "member bob of ops", today)) { Directory.make(setup) }
