@@ -5,8 +5,8 @@ import ./accounts_file { parse }
 import ./directory { Change, Snapshot }
 import ./fake_directory { FakeDirectory }
 import ./file_rules { words_in }
-import ./plan_rules { deletes_active, has_no_repeats, is_in_order, is_needed, phase }
-import ./planner { Step, plan }
+import ./plan_rules { deletes_active, has_no_repeats, is_in_order, is_in_scope, is_needed, phase }
+import ./planner { Scope, Step, limit, plan }
 
 pub spec data Model {
   users: SpecMap<Name, Contact>,
@@ -291,12 +291,14 @@ pub spec fn Model.matches(self, wanted: Accounts) -> Bool {
     and (every name: Name { not (@is_active(name) and @awaiting_welcome.has(name)) })
 }
 
-spec fn is_plan(steps: [Step], current: Snapshot, wanted: Accounts) -> Bool {
-  is_in_order(steps) and every step: Step { steps.has(step) == is_needed(step, current, wanted) }
+spec fn is_plan(steps: [Step], current: Snapshot, wanted: Accounts, scope: Scope) -> Bool {
+  is_in_order(steps) and every step: Step {
+    steps.has(step) == (is_needed(step, current, wanted) and is_in_scope(step, scope, wanted))
+  }
 }
 
 proof fn reaches_wanted(current: Snapshot, wanted: Accounts, steps: [Step]) {
-  require is_plan(steps, current, wanted)
+  require is_plan(steps, current, wanted, :everyone)
   claim after_steps(current, steps).matches(wanted)
 
   end = after_steps(current, steps)
@@ -353,11 +355,16 @@ pub proof fn nothing_left_to_plan(current: Snapshot, wanted: Accounts) {
 }
 
 // When a step starts, those of the earlier phases have all run, and none of a later phase has.
-proof fn split_by_phase(current: Snapshot, wanted: Accounts, steps: [Step], at: Int) {
-  require is_plan(steps, current, wanted), 0 <= at < steps.size
+proof fn split_by_phase(current: Snapshot, wanted: Accounts, scope: Scope, steps: [Step], at: Int) {
+  require is_plan(steps, current, wanted, scope), 0 <= at < steps.size
   claim is_needed(steps[at], current, wanted) and are_needed(steps[..at], current, wanted)
+  claim is_in_scope(steps[at], scope, wanted)
   claim every step: Step {
-    if is_needed(step, current, wanted) and phase(step) < phase(steps[at]) { steps[..at].has(step) }
+    if is_needed(step, current, wanted)
+        and is_in_scope(step, scope, wanted)
+        and phase(step) < phase(steps[at]) {
+      steps[..at].has(step)
+    }
   }
 
   claim every step in steps[..at] { phase(step) <= phase(steps[at]) }
@@ -367,56 +374,71 @@ proof fn split_by_phase(current: Snapshot, wanted: Accounts, steps: [Step], at: 
 proof fn is_unused_when_deleted(
   current: Snapshot,
   wanted: Accounts,
+  scope: Scope,
   steps: [Step],
   at: Int,
   dependency: Dependency,
 ) {
-  require is_plan(steps, current, wanted), wanted.is_consistent(), 0 <= at < steps.size
+  require is_plan(steps, current, wanted, scope), wanted.is_consistent(), 0 <= at < steps.size
   require phase(steps[at]) == 2, not wanted.has(dependency)
+  require if scope is :only(user) { dependency == :user(user) }
   claim not after_steps(current, steps[..at]).is_in_use(dependency)
 
-  split_by_phase(current, wanted, steps, at)
+  split_by_phase(current, wanted, scope, steps, at)
   now = after_steps(current, steps[..at])
   prove every member: Member {
-    if now.members.has(member) { wanted.members.has(member) }
+    if now.members.has(member) and member.uses_of(dependency) > 0 { wanted.members.has(member) }
   } by {
     track_member(current, wanted, steps[..at], member)
   }
 
   prove every grant: Grant {
-    if now.grants.has(grant) { wanted.grants.has(grant) }
+    if now.grants.has(grant) and grant.uses_of(dependency) > 0 { wanted.grants.has(grant) }
   } by {
     track_grant(current, wanted, steps[..at], grant)
   }
 }
 
-// Once the creations are over, everything that's wanted exists.
+// Once the creations are over, everything that's wanted and in scope exists.
 proof fn exists_when_assigned(
   current: Snapshot,
   wanted: Accounts,
+  scope: Scope,
   steps: [Step],
   at: Int,
   name: Name,
 ) {
-  require is_plan(steps, current, wanted), 0 <= at < steps.size, phase(steps[at]) > 4
+  require is_plan(steps, current, wanted, scope), 0 <= at < steps.size, phase(steps[at]) > 4
 
   spec now = after_steps(current, steps[..at])
-  claim if wanted.users.has(name) { now.users.has(name) }
-  claim if wanted.groups.has(name) { now.groups.has(name) }
-  claim if wanted.roles.has(name) { now.roles.has(name) }
+  claim if wanted.users.has(name) and (scope is :everyone or scope == :only(name)) {
+    now.users.has(name)
+  }
 
-  split_by_phase(current, wanted, steps, at)
+  claim if wanted.groups.has(name) and is_in_scope(:change(:create_group(name)), scope, wanted) {
+    now.groups.has(name)
+  }
+
+  claim if wanted.roles.has(name) and scope is :everyone { now.roles.has(name) }
+
+  split_by_phase(current, wanted, scope, steps, at)
   track_user(current, wanted, steps[..at], name)
   track_group(current, wanted, steps[..at], name)
   track_role(current, wanted, steps[..at], name)
 }
 
-proof fn accepts_next_step(current: Snapshot, wanted: Accounts, steps: [Step], at: Int) {
-  require is_plan(steps, current, wanted), has_no_repeats(steps), wanted.is_consistent()
+proof fn accepts_next_step(
+  current: Snapshot,
+  wanted: Accounts,
+  scope: Scope,
+  steps: [Step],
+  at: Int,
+) {
+  require is_plan(steps, current, wanted, scope), has_no_repeats(steps), wanted.is_consistent()
   require 0 <= at < steps.size
   claim after_steps(current, steps[..at]).accepts(steps[at])
 
-  split_by_phase(current, wanted, steps, at)
+  split_by_phase(current, wanted, scope, steps, at)
   done = steps[..at]
   step = steps[at]
   if step is :change(:revoke(grant)) { track_grant(current, wanted, done, grant) }
@@ -425,17 +447,17 @@ proof fn accepts_next_step(current: Snapshot, wanted: Accounts, steps: [Step], a
     track_group(current, wanted, done, name)
 
     // Its grants and members went in the phase before, as they do for a role or a user.
-    is_unused_when_deleted(current, wanted, steps, at, :group(name))
+    is_unused_when_deleted(current, wanted, scope, steps, at, :group(name))
   }
 
   if step is :change(:remove_role(name)) {
     track_role(current, wanted, done, name)
-    is_unused_when_deleted(current, wanted, steps, at, :role(name))
+    is_unused_when_deleted(current, wanted, scope, steps, at, :role(name))
   }
 
   if step is :change(:delete_user(name)) {
     track_user(current, wanted, done, name)
-    is_unused_when_deleted(current, wanted, steps, at, :user(name))
+    is_unused_when_deleted(current, wanted, scope, steps, at, :user(name))
   }
 
   if step
@@ -452,29 +474,33 @@ proof fn accepts_next_step(current: Snapshot, wanted: Accounts, steps: [Step], a
   if step is :change(:create_role(name)) { track_role(current, wanted, done, name) }
   if step is :change(:add_member(member)) {
     track_member(current, wanted, done, member)
-    exists_when_assigned(current, wanted, steps, at, member.user)
-    exists_when_assigned(current, wanted, steps, at, member.group)
+    exists_when_assigned(current, wanted, scope, steps, at, member.user)
+    exists_when_assigned(current, wanted, scope, steps, at, member.group)
   }
 
   if step is :change(:grant(grant)) {
     track_grant(current, wanted, done, grant)
-    exists_when_assigned(current, wanted, steps, at, grant.role)
-    exists_when_assigned(current, wanted, steps, at, grant.group)
-    if grant.resource is :group(target) { exists_when_assigned(current, wanted, steps, at, target) }
+    exists_when_assigned(current, wanted, scope, steps, at, grant.role)
+    exists_when_assigned(current, wanted, scope, steps, at, grant.group)
+    if grant.resource is :group(target) {
+      exists_when_assigned(current, wanted, scope, steps, at, target)
+    }
   }
 
-  if step is :welcome(name, _) { exists_when_assigned(current, wanted, steps, at, name) }
+  if step is :welcome(name, _) {
+    exists_when_assigned(current, wanted, scope, steps, at, name)
+  }
 }
 
 // The directory accepts each step of a plan when its turn comes.
-pub proof fn every_step_is_accepted(current: Snapshot, wanted: Accounts, at: Int) {
-  spec steps = plan(current, wanted)
+pub proof fn every_step_is_accepted(current: Snapshot, wanted: Accounts, scope: Scope, at: Int) {
+  spec steps = limit(plan(current, wanted), scope, wanted)
 
   require wanted.is_consistent(), 0 <= at < steps.size
 
   claim after_steps(current, steps[..at]).accepts(steps[at])
 
-  accepts_next_step(current, wanted, steps, at)
+  accepts_next_step(current, wanted, scope, steps, at)
 }
 
 // A needed step stays needed until it has run, and no other step becomes needed.
@@ -518,58 +544,69 @@ proof fn track_need(current: Snapshot, wanted: Accounts, done: [Step], left: Sna
 proof fn needs_only_the_rest(
   current: Snapshot,
   wanted: Accounts,
+  scope: Scope,
   steps: [Step],
   steps_run: Int,
   left: Snapshot,
   step: Step,
 ) {
-  require is_plan(steps, current, wanted), has_no_repeats(steps), 0 <= steps_run <= steps.size
+  require is_plan(steps, current, wanted, scope),
+    has_no_repeats(steps),
+    0 <= steps_run <= steps.size
   require model_of(left).is_same(after_steps(current, steps[..steps_run]))
-  claim is_needed(step, left, wanted) == steps[steps_run..].has(step)
+  claim is_needed(step, left, wanted)
+    == if is_in_scope(step, scope, wanted) {
+      steps[steps_run..].has(step)
+    } else {
+      is_needed(step, current, wanted)
+    }
 
   done = steps[..steps_run]
   prove are_needed(done, current, wanted) and is_in_order(done)
-  if done.find(step) is some(at) { split_by_phase(current, wanted, steps, at) }
+  if done.find(step) is some(at) { split_by_phase(current, wanted, scope, steps, at) }
   track_need(current, wanted, done, left, step)
 }
 
-// Wherever a run stops, the next plan for the same file has all the steps that didn't run, and no
-// others. Those of one phase may come in another order.
+// Wherever a run stops, the next plan for the same file and scope has all the steps that didn't
+// run, and no others. Those of one phase may come in another order.
 pub proof fn rerun_does_only_the_rest(
   current: Snapshot,
   wanted: Accounts,
+  scope: Scope,
   steps_run: Int,
   left: Snapshot,
 ) {
-  spec steps = plan(current, wanted)
+  spec steps = limit(plan(current, wanted), scope, wanted)
 
   require 0 <= steps_run <= steps.size
   require model_of(left).is_same(after_steps(current, steps[..steps_run]))
 
-  claim every step: Step { plan(left, wanted).has(step) == steps[steps_run..].has(step) } by {
-    needs_only_the_rest(current, wanted, steps, steps_run, left, step)
+  spec rerun = limit(plan(left, wanted), scope, wanted)
+  claim every step: Step { rerun.has(step) == steps[steps_run..].has(step) } by {
+    needs_only_the_rest(current, wanted, scope, steps, steps_run, left, step)
   }
 
   // So no step that ran is done again.
-  claim every step in steps[..steps_run] { not plan(left, wanted).has(step) }
+  claim every step in steps[..steps_run] { not rerun.has(step) }
 }
 
 // A group is removed only after every grant that depends on it.
 pub proof fn grants_go_before_their_group(
   current: Snapshot,
   wanted: Accounts,
+  scope: Scope,
   at: Int,
   group: Name,
   grant: Grant,
 ) {
-  spec steps = plan(current, wanted)
+  spec steps = limit(plan(current, wanted), scope, wanted)
 
   require wanted.is_consistent(), 0 <= at < steps.size, steps[at] == :change(:remove_group(group))
   require grant.group == group or grant.resource == :group(group)
 
   claim not after_steps(current, steps[..at]).grants.has(grant)
 
-  split_by_phase(current, wanted, steps, at)
+  split_by_phase(current, wanted, scope, steps, at)
   track_grant(current, wanted, steps[..at], grant)
 }
 
@@ -577,17 +614,18 @@ pub proof fn grants_go_before_their_group(
 pub proof fn both_exist_before_joining(
   current: Snapshot,
   wanted: Accounts,
+  scope: Scope,
   at: Int,
   member: Member,
 ) {
-  spec steps = plan(current, wanted)
+  spec steps = limit(plan(current, wanted), scope, wanted)
 
   require wanted.is_consistent(), 0 <= at < steps.size, steps[at] == :change(:add_member(member))
 
   claim after_steps(current, steps[..at]).users.has(member.user)
   claim after_steps(current, steps[..at]).groups.has(member.group)
 
-  split_by_phase(current, wanted, steps, at)
+  split_by_phase(current, wanted, scope, steps, at)
   track_user(current, wanted, steps[..at], member.user)
   track_group(current, wanted, steps[..at], member.group)
 }
@@ -611,7 +649,7 @@ pub proof fn no_unwanted_access(
       or (wanted.members.has(member) and wanted.grants.has(grant))
   }
 
-  split_by_phase(current, wanted, steps, steps_run)
+  split_by_phase(current, wanted, :everyone, steps, steps_run)
   track_member(current, wanted, steps[..steps_run], member)
   track_grant(current, wanted, steps[..steps_run], grant)
 }
@@ -642,7 +680,7 @@ pub proof fn no_unwanted_role(
       and wanted.grants.has(grant)
       and not wanted.suspended.has(member.user))
 
-  split_by_phase(current, wanted, steps, steps_run)
+  split_by_phase(current, wanted, :everyone, steps, steps_run)
   track_member(current, wanted, steps[..steps_run], member)
   track_grant(current, wanted, steps[..steps_run], grant)
   track_user(current, wanted, steps[..steps_run], member.user)
@@ -653,10 +691,11 @@ pub proof fn no_unwanted_role(
 pub proof fn suspended_user_gains_nothing(
   current: Snapshot,
   wanted: Accounts,
+  scope: Scope,
   at: Int,
   user: Name,
 ) {
-  spec steps = plan(current, wanted)
+  spec steps = limit(plan(current, wanted), scope, wanted)
 
   require wanted.is_consistent(), wanted.suspended.has(user), 0 <= at < steps.size
 
@@ -669,24 +708,31 @@ pub proof fn suspended_user_gains_nothing(
 
   claim not (steps[at] is :welcome(name, _) and name == user)
 
-  split_by_phase(current, wanted, steps, at)
+  split_by_phase(current, wanted, scope, steps, at)
   track_suspension(current, wanted, steps[..at], user)
 }
 
 // Their welcome isn't forgotten, so the plan that restores them has it.
-pub proof fn welcome_waits(current: Snapshot, wanted: Accounts, user: Name) {
+pub proof fn welcome_waits(current: Snapshot, wanted: Accounts, scope: Scope, user: Name) {
   require wanted.is_consistent(), wanted.suspended.has(user)
   require not current.accounts.users.has(user) or current.awaiting_welcome.has(user)
+  require scope is :everyone or scope == :only(user)
 
-  spec steps = plan(current, wanted)
+  spec steps = limit(plan(current, wanted), scope, wanted)
   claim after_steps(current, steps).awaiting_welcome.has(user)
 
   track_welcome(current, wanted, steps, user)
 }
 
 // If a plan passes the check on deletions, each user is suspended at the moment they're deleted.
-pub proof fn deleted_user_is_suspended(current: Snapshot, wanted: Accounts, at: Int, user: Name) {
-  spec steps = plan(current, wanted)
+pub proof fn deleted_user_is_suspended(
+  current: Snapshot,
+  wanted: Accounts,
+  scope: Scope,
+  at: Int,
+  user: Name,
+) {
+  spec steps = limit(plan(current, wanted), scope, wanted)
 
   require 0 <= at < steps.size, steps[at] == :change(:delete_user(user))
   require not deletes_active(steps, current, user)

@@ -153,6 +153,13 @@ fn users_only_in(these: Accounts, others: Accounts) -> List<Name> {
 // The steps of a full plan that a run with this scope carries out.
 pub fn limit(take steps: List<Step>, scope: Scope, wanted: Accounts) -> List<Step> {
   claim result == (old steps).filter(step => is_in_scope(step, scope, wanted))
+  claim if scope is :everyone { result == old steps }
+  claim every step: Step {
+    result.has(step) == ((old steps).has(step) and is_in_scope(step, scope, wanted))
+  }
+
+  claim if has_no_repeats(old steps) { has_no_repeats(result) }
+  claim if is_in_order(old steps) { is_in_order(result) }
 
   if scope is :only(user) { steps.retain(step => step.is_for(user, wanted)) }
   steps
@@ -185,11 +192,26 @@ pub fn unwanted_gain(user: Name, held: Accounts, wanted: Accounts) -> Grant? {
   reached = grants_through(held.grants.keys(), user, wanted.members)
   kept = if held.is_active(user) { grants_through(reached, user, held.members) } else { [] }
   given = grants_through(wanted.grants.keys(), user, wanted.members)
-  allowed = Set.of((kept + given).map(grant => (grant.role, grant.resource)))
+  harmless = kept + given
+  prove every grant: Grant, other: Grant {
+    if harmless.has(other) and other.role == grant.role and other.resource == grant.resource {
+      not is_unwanted_gain(grant, user, held, wanted)
+    }
+  }
+
+  allowed = Set.of(harmless.map(grant => (grant.role, grant.resource)))
+  prove every grant: Grant {
+    if allowed.has((grant.role, grant.resource)) { not is_unwanted_gain(grant, user, held, wanted) }
+  }
+
   reached.first_where(grant => not allowed.has((grant.role, grant.resource)))
 }
 
 fn grants_through(grants: [Grant], user: Name, members: Set<Member>) -> List<Grant> {
+  claim every grant: Grant {
+    result.has(grant) == (grants.has(grant) and members.has(Member { user, group: grant.group }))
+  }
+
   grants.filter(grant => members.has(Member { user, group: grant.group }))
 }
 

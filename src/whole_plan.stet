@@ -5,7 +5,7 @@ import ./accounts { Accounts }
 import ./directory { Change, Directory, Snapshot }
 import ./journal { Journal }
 import ./plan_effects { after_steps, every_step_is_accepted, model_of, plan_yields_wanted }
-import ./planner { plan }
+import ./planner { Scope, limit, plan }
 
 // Asks the journal for the changes that a run asks for, and returns the first answer that isn't
 // `done`. The hash stands for those of the mailed passwords.
@@ -13,20 +13,26 @@ pub fn apply_plan(
   edit opened: Journal,
   current: Snapshot,
   wanted: Accounts,
+  scope: Scope,
   hash: Str,
 ) -> Directory.apply {
   proved require wanted.is_consistent(), opened.model().is_same(model_of(current))
 
-  // Unless the disk fails or a call is interrupted, the directory ends up as wanted.
+  // Unless the disk fails or a call is interrupted, the directory gets every step's change.
+  // After a full plan, it's then as wanted.
   claim result is not :refused(_)
   claim if result is :unavailable(_) { io.Appender.add failed or io.Appender.sync failed }
-  claim if result is :done { opened.model().matches(wanted) }
+  claim if result is :done {
+    opened.model().is_same(after_steps(current, limit(plan(current, wanted), scope, wanted)))
+  }
 
-  steps = plan(current, wanted)
+  claim if result is :done and scope is :everyone { opened.model().matches(wanted) }
+
+  steps = limit(plan(current, wanted), scope, wanted)
   for index, step in steps {
     invariant opened.model().is_same(after_steps(current, steps[..index]))
 
-    proof every_step_is_accepted(current, wanted, index)
+    proof every_step_is_accepted(current, wanted, scope, index)
     change: Change = match step {
       :change(change) => change
       :welcome(user, _) => :set_password(user, hash)
