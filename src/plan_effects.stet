@@ -1,11 +1,16 @@
 // What steps do to a directory, and proofs of what a plan therefore does. None of this is compiled.
+part one_user
+
 import time { Date }
 import ./accounts { Accounts, Contact, Dependency, Grant, Member, Name }
 import ./accounts_file { parse }
 import ./directory { Change, Snapshot }
 import ./fake_directory { FakeDirectory }
 import ./file_rules { words_in }
-import ./plan_rules { deletes_active, has_no_repeats, is_in_order, is_in_scope, is_needed, phase }
+import ./plan_rules {
+  deletes_active, gives_no_unwanted_role, has_no_repeats, is_in_order, is_in_scope, is_needed,
+  is_unwanted_gain, phase,
+}
 import ./planner { Scope, Step, limit, plan }
 
 pub spec data Model {
