@@ -81,3 +81,19 @@ expect_exit 0 provision --yes
 test "$(grep -c '^Done: .* delete user ' out)" = 500
 test "$(grep -c '^Done: .* restore user ' out)" = 500
 test "$(ls outbox | wc -l)" -eq 1500
+
+# One user is locked out and another let in, though the full plan is long and would be refused.
+write_company 1200 2199
+echo 'suspend user1200' >> accounts
+expect_exit 5 provision --yes
+expect_exit 0 provision --yes --only user1200
+expect_text out 'Plan for user1200: 1 step (2,680 left out)'
+expect_text out 'Done: 1. suspend user user1200'
+expect_exit 0 provision --yes --only user2199
+test "$(grep -c '^Done: ' out)" = 4
+test "$(ls outbox | wc -l)" -eq 1501
+expect_exit 2 provision --yes --only user1201 --only user1202
+
+expect_exit 0 provision --yes --delete-active
+expect_text out 'Plan: 2,676 steps'
+test "$(ls outbox | wc -l)" -eq 2200
