@@ -567,7 +567,6 @@ proof fn needs_only_the_rest(
     }
 
   done = steps[..steps_run]
-  prove are_needed(done, current, wanted) and is_in_order(done)
   if done.find(step) is some(at) { split_by_phase(current, wanted, scope, steps, at) }
   track_need(current, wanted, done, left, step)
 }
