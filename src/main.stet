@@ -121,6 +121,16 @@ fn reconcile(options: Options) {
   // Whatever the options, the same goes for a plan that would give an unwanted role.
   claim before confirm() { roles_are_allowed() }
   claim before carry_out(_, _, _) { roles_are_allowed() }
+  claim if succeeds { print_plan never called or roles_are_allowed() }
+
+  // That refusal judges the plan that was printed.
+  claim before refuse_unwanted_role(scope, held, wanted) {
+    print_plan returned _
+      and is_scope_of(options, scope)
+      and any planner.plan(current, planned_for) returned _ {
+        identical(current.accounts, held) and identical(planned_for, wanted)
+      }
+  }
 
   // There's one plan, which is made from the file and the directory that the options name.
   claim planner.plan.calls.size <= 1
@@ -142,11 +152,13 @@ fn reconcile(options: Options) {
     }
   }
 
-  // It's limited once, to the user whom --only names, and otherwise it's kept whole.
+  // It's limited once, to the known user whom --only names, and otherwise it's kept whole.
   claim planner.limit.calls.size <= 1
   claim before planner.limit(full_plan, scope, wanted) {
-    is_scope_of(options, scope) and any planner.plan(_, planned_for) returned steps {
-      steps == full_plan and identical(planned_for, wanted)
+    is_scope_of(options, scope) and any planner.plan(current, planned_for) returned steps {
+      steps == full_plan
+        and identical(planned_for, wanted)
+        and if scope is :only(user) { wanted.users.has(user) or current.accounts.users.has(user) }
     }
   }
 
