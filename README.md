@@ -65,12 +65,35 @@ after 1 March. `--today DATE` replaces today in any run, so add `--dry-run` for 
 is printed and then refused, even in a dry run or with `--yes`. Suspend them in one run and remove
 their lines for a later one, or pass `--delete-active`.
 
+### One user at a time
+Ann has to be locked out now, but the file has other changes that aren't ready. Add `suspend ann`,
+and limit the run to her:
+
+    out/provision accounts.txt --directory company --from it@example.com --outbox outbox --only ann
+
+    Plan for ann: 1 step (3 left out)
+      1. suspend user ann
+    Type yes to carry out this plan.
+    yes
+    Done: 1. suspend user ann
+    The steps for ann are done.
+
+`--only NAME` keeps the steps that create, update, suspend, restore, delete or welcome that user, add
+them to groups or remove them, and create the groups that they join. The others wait for a later run,
+so a deletion among them doesn't get this one refused. NAME has to be a user in the file or the
+directory, the option can only be given once, and a mistake anywhere still refuses the whole file.
+
+**Grants wait too,** so a joiner doesn't get a role that's new to their group until a full run. And if
+joining a group, or being restored, would give them a role that the file doesn't, because its grant is
+waiting to be revoked, the plan is printed and then refused with exit code 2. Run without `--only`, or
+keep that grant in the file for now. A run that suspends or deletes its user is never refused for this.
+
 ### Exit codes
 | Exit code | Meaning |
 |-|-|
 | 0 | The plan was carried out, there was nothing to do, or it was a dry run |
 | 1 | A step failed, even if output was then lost too |
-| 2 | No step ran, because of a problem with the options, the file or the directory |
+| 2 | No step ran, because of a problem with the options, the file or the directory, or because `--only` would give a role that the file doesn't |
 | 3 | Output couldn't be written. The error names the last step that ran, if any did |
 | 4 | The plan wasn't confirmed |
 | 5 | No step ran, because the plan would delete an active user |
@@ -84,25 +107,41 @@ their lines for a later one, or pass `--delete-active`.
   undeclared user, a bad date, or an `until` that isn't later than its `from` is refused on any day.
 - If a line starts with `user NAME` or `group NAME`, the plan doesn't delete that user or group.
 
-**The plan,** for any directory and any file that's accepted, on any one day
-- The directory accepts each step when its turn comes. It then holds the wanted accounts, and
-  planning again yields no steps.
+**The plan,** for any directory and any file that's accepted, on any one day, with or without
+`--only`
+- The directory accepts each step when its turn comes, and planning again yields no steps. After a
+  full plan, it holds the wanted accounts.
 - A group is removed only after every grant that depends on it, and a user is added to a group only
   after both exist.
-- Wherever a plan stops, nobody holds a role that they neither had before nor are meant to have.
+- Wherever a plan that isn't refused stops, nobody holds a role that they neither had before nor are
+  meant to have.
 - No step makes active, gives a role to or welcomes someone whom the file suspends today. A welcome
-  that they're owed is still owed afterward, and is in the plan once they're meant to be active.
+  that they're owed is still owed afterward, and is in the full plan, and in their own, once they're
+  meant to be active.
 - No step sets the password of someone who has one, so suspending and restoring leave it as it is.
 - Suspensions come before every other step, and restorations after every other change.
-- Wherever a plan stops, the next plan for the same file has all the steps that didn't run, and no
-  others. A step that's reported as `Failed` counts as run if the directory made its change.
+- Wherever a plan stops, the next plan for the same file and `--only` has all the steps that didn't
+  run, and no others. A step that's reported as `Failed` counts as run if the directory made its
+  change.
+
+**A plan for one user**
+- It has just the full plan's steps for that user and the new groups that they join, in the same order.
+  Afterward their account and memberships are as the file says.
+- Wherever it stops, every other user has the same details, suspension and memberships, and none of
+  them has been mailed or given a password. No grant has changed.
+- A full plan afterward has just the steps that were left out, and yields the wanted accounts. Between
+  the two, nobody is welcomed twice.
+- It's only refused over a role if it would leave its user with one that they aren't meant to have.
 
 **A run**
 - It makes one plan, from the file and the directory that the command line names, for `--today`
-  or else the date in UTC. The steps that run are that plan's, and they're all printed before it asks
+  or else the date in UTC. It's limited to the user whom `--only` names, if any, who has to be in the
+  file or the directory. The steps that run are that plan's, and they're all printed before it asks
   you or runs any.
 - Without `--delete-active`, if the plan would delete an active user, nothing is asked, no step runs
   and the exit code isn't 0, even in a dry run. No other plan gets that refusal.
+- If a plan for one user would give them a role that they neither had before nor are meant to have,
+  nothing is asked, no step runs and the exit code isn't 0, even in a dry run.
 - No step runs in a dry run, or without `--yes` or the answer `yes`.
 - Steps are tried in order, and none is tried after a failure. Each is truly reported as `Done`,
   `Failed` or `Not run`, unless the output is lost or the run is killed.
@@ -142,6 +181,7 @@ the directory and the mail sender, and that none of this program's modules but m
   which nonzero exit code a failure gets.
 - The order among several suspensions or restorations, and the count and the name in the error about
   deleting active users.
+- The count of steps that `--only` leaves out, and refusing that option when it's given twice.
 - That passwords are random, that a message is delivered, and that the mail senders and their
   library keep the password out of logs and errors, even if a relay quotes it back.
 - Refusing a damaged journal or a file with control characters, and keeping the directory's control
@@ -154,4 +194,4 @@ the directory and the mail sender, and that none of this program's modules but m
 
 With 50,000 users, planning took under a second. Creating them all took 160,001 steps and a little
 over two minutes, since each step waits for the disk. Suspending or restoring them all took 10 to 15
-seconds.
+seconds, and a run that suspended one of them with `--only` took under a second.
