@@ -115,22 +115,23 @@ keep that grant in the file for now. A run that suspends or deletes its user is 
   after both exist.
 - Wherever a plan that isn't refused stops, nobody holds a role that they neither had before nor are
   meant to have.
-- No step makes active, gives a role to or welcomes someone whom the file suspends today. A welcome
-  that they're owed is still owed afterward, and is in the full plan, and in their own, once they're
-  meant to be active.
+- No step makes active, gives a role to or welcomes someone whom the file suspends today.
+- A suspended joiner's welcome isn't forgotten. Once they're meant to be active, it's in the next
+  plan, unless that plan is limited to someone else.
 - No step sets the password of someone who has one, so suspending and restoring leave it as it is.
-- Suspensions come before every other step, and restorations after every other change.
+- Suspensions come before every other step, and only welcomes come after restorations.
 - Wherever a plan stops, the next plan for the same file and `--only` has all the steps that didn't
   run, and no others. A step that's reported as `Failed` counts as run if the directory made its
   change.
 
 **A plan for one user**
 - It has just the full plan's steps for that user and the new groups that they join, in the same order.
-  Afterward their account and memberships are as the file says.
+  Afterward their account and memberships are as the file says. Their roles may not be: one whose
+  grant the file has dropped can stay with them until a full run.
 - Wherever it stops, every other user has the same details, suspension and memberships, and none of
   them has been mailed or given a password. No grant has changed.
-- A full plan afterward has just the steps that were left out, and yields the wanted accounts. Between
-  the two, nobody is welcomed twice.
+- A full plan afterward, for the same file and day, has just the steps that were left out, and yields
+  the wanted accounts. Between the two, nobody is welcomed twice.
 - It's only refused over a role if it would leave its user with one that they aren't meant to have.
 
 **A run**
@@ -158,7 +159,8 @@ keep that grant in the file for now. A run that suspends or deletes its user is 
 - A change is only done once its line has been added to the journal and synced. A refused one changes
   nothing.
 - A journal of accepted changes reads back as the accounts that they made and the welcomes that are
-  still owed, even if part of a line follows them. Nothing reads the password hashes back.
+  still owed, even if part of a line follows them. This proof leaves out the password hashes, which
+  the command saves but never uses.
 - Only a missing folder or journal is taken for a directory that isn't there.
 
 The compiler checks that a sealed password can't be copied, printed or dropped, and that only code in
@@ -166,6 +168,9 @@ src/mail_out.stet can open it. It also checks that a step reaches files and the 
 the directory and the mail sender, and that none of this program's modules but main prints or logs.
 
 ### Where the proofs stop
+- **"The file" and "today" mean as they were when the run started.** A run that has waited for another
+  still plans from those, so it can undo what a later run has done, even a suspension (see
+  REVIEWS.md). After an urgent lockout, let any waiting runs end, and check with `--dry-run`.
 - One proof says which changes a run asks the directory for, and another what the journal does when
   it's asked for those (src/whole_plan.stet). That they fit together in the command is only tested.
 - Writing a journal's line and reading a journal are proved apart. That the disk gives back what was
@@ -177,6 +182,8 @@ the directory and the mail sender, and that none of this program's modules but m
 - The proofs rely on the claims of Stet's libraries, and don't rule out a panic.
 
 ## What's only tested
+- That a run goes ahead when nothing is wrong. The proofs would allow one that's refused for no
+  reason.
 - The wording of the plan, the report and the errors, the line that a mistake is reported on, and
   which nonzero exit code a failure gets.
 - The order among several suspensions or restorations, and the count and the name in the error about
