@@ -1,8 +1,9 @@
 // These tests run the real main on a simulated machine.
 import tasks
 import server/scenarios {
-  CommandResult, becomes_true, count_files_containing, read_file, remove_file, run_command,
-  start_command, write_file, checkpoint, power_loss, mail_relay_address, set_peer, move_clock,
+  CommandResult, HostProcess, becomes_true, count_files_containing, read_file, remove_file,
+  run_command, start_command, write_file, checkpoint, power_loss, mail_relay_address, set_peer,
+  move_clock,
 }
 import ./fake_directory { FakeDirectory }
 import ./fakes { FakeMailer, hash_of, it_desk, password_in }
@@ -695,6 +696,43 @@ test "--only gives nobody a role that the file has dropped, and still locks them
     write_file("accounts", "{staff}{grant}member bob of ops\n")
     expect steps_in(run_command("{command} --yes --only bob").stdout, "Done: ")
       == ["restore user bob"]
+  })
+}
+
+const just_ann = "user ann ann@example.com\n"
+const file_changed = "provision: the file has changed since the plan was made, so run this again\n"
+
+// Each of these is an edit to a file that has just Ann, and the options that carry it out.
+table Urgent | text: Str                               | options: Str {
+  lockout    | "user ann ann@example.com\nsuspend ann" | "--only ann"
+  joiner     | "user ann ann@example.com\nuser cy cy@example.com\nsuspend cy" | "--only cy"
+  leaver     | ""                                      | "--only ann --delete-active"
+}
+
+// Starts a run behind a busy one, and holds it back so that others can go first.
+fn start_behind_busy_run(arguments: Str) -> HostProcess {
+  _busy = io.lock("ldap/") catch e { panic("{e}") }
+  waiting = start_command(arguments)
+  expect waiting.wait_for_exit(1s) is none
+  waiting.signal(:stop)
+  waiting
+}
+
+test "a run that was waiting doesn't undo an urgent one that went first" with scenarios {
+  urgent = each(Urgent.all)
+  with_machine(() => {
+    write_file("accounts", just_ann)
+    expect run_command("{command} --yes").exit_code == 0
+    waiting = start_behind_busy_run("{command} --yes")
+
+    write_file("accounts", urgent.text)
+    expect run_command("{command} --yes {urgent.options}").exit_code == 0
+    waiting.signal(:cont)
+    exit_code = waiting.wait_for_exit(1m)
+    expect steps_in(waiting.stdout(), "Done: ") == []
+    expect exit_code == 2 and waiting.stderr() == file_changed
+    expect run_command(command) == CommandResult { stdout: nothing_to_do }
+    expect count_files_containing("Temporary password") == 1
   })
 }
 
