@@ -3,7 +3,7 @@ import tasks
 import server/scenarios {
   CommandResult, HostProcess, becomes_true, count_files_containing, read_file, remove_file,
   run_command, start_command, write_file, checkpoint, power_loss, mail_relay_address, set_peer,
-  move_clock,
+  move_clock, read_file_bytes,
 }
 import ./fake_directory { FakeDirectory }
 import ./fakes { FakeMailer, hash_of, it_desk, password_in }
@@ -709,13 +709,24 @@ table Urgent | text: Str                               | options: Str {
   leaver     | ""                                      | "--only ann --delete-active"
 }
 
-// Starts a run behind a busy one, and holds it back so that others can go first.
-fn start_behind_busy_run(arguments: Str) -> HostProcess {
-  _busy = io.lock("ldap/") catch e { panic("{e}") }
-  waiting = start_command(arguments)
+// A run waits for a busy one before it plans, for the answer, and then for a run that's reading.
+type Wait = to_read | at_prompt | to_change
+
+// Starts a run and holds it back in this wait, so that others can go first.
+fn start_waiting(wait: Wait, arguments: Str) -> HostProcess {
+  _other_run = io.lock("ldap/", shared: wait is not :to_read) catch e { panic("{e}") }
+  waiting = start_command(if wait is :at_prompt { arguments } else { "{arguments} --yes" })
   expect waiting.wait_for_exit(1s) is none
+  expect waiting.stdout().contains("Plan") == (wait is not :to_read)
   waiting.signal(:stop)
   waiting
+}
+
+// Lets it go on, and returns its exit code.
+fn finish(waiting: HostProcess) -> Int? {
+  waiting.type_text("yes\n")
+  waiting.signal(:cont)
+  waiting.wait_for_exit(1m)
 }
 
 test "a run that was waiting doesn't undo an urgent one that went first" with scenarios {
@@ -723,16 +734,64 @@ test "a run that was waiting doesn't undo an urgent one that went first" with sc
   with_machine(() => {
     write_file("accounts", just_ann)
     expect run_command("{command} --yes").exit_code == 0
-    waiting = start_behind_busy_run("{command} --yes")
+    waiting = start_waiting(:to_read, command)
 
     write_file("accounts", urgent.text)
     expect run_command("{command} --yes {urgent.options}").exit_code == 0
-    waiting.signal(:cont)
-    exit_code = waiting.wait_for_exit(1m)
+    exit_code = finish(waiting)
     expect steps_in(waiting.stdout(), "Done: ") == []
     expect exit_code == 2 and waiting.stderr() == file_changed
     expect run_command(command) == CommandResult { stdout: nothing_to_do }
     expect count_files_containing("Temporary password") == 1
+  })
+}
+
+table Draft  | text: Str {
+  planned    | "user ann ann@example.com\ngroup ops\n"
+  same_size  | "user ann ann@example.com\ngroup dev\n"
+  locked_out | "user ann ann@example.com\ngroup ops\nsuspend ann\n"
+  commented  | "user ann ann@example.com\ngroup ops\n# a comment\n"
+  mistaken   | "nonsense"
+}
+
+// What can happen while a run waits.
+type Event = save(Draft) | save_other_encoding | remove | half_a_day
+
+test "however a run waits, its plan runs just if nothing has overtaken it" (
+  wait: Wait,
+  has_today: Bool,
+  events: List<Event>,
+) with scenarios {
+  with_machine(() => {
+    write_file("accounts", just_ann)
+    expect run_command("{command} --yes").exit_code == 0
+    move_clock(time.date(Clock.now() + 24h).start_of_day() + 1h - Clock.now())
+    write_file("accounts", Draft.planned.text)
+    waiting = start_waiting(wait, if has_today { "{command} --today 2027-01-07" } else { command })
+
+    var hour = 1
+    for event in events {
+      match event {
+        :save(draft) => write_file("accounts", draft.text)
+        :save_other_encoding => write_file("accounts", [0xff, 0xfe])
+        :remove => remove_file("accounts")
+        :half_a_day => {
+          move_clock(12h)
+          hour += 12
+        }
+      }
+    }
+
+    is_overtaken =
+      read_file_bytes("accounts") != Draft.planned.text.bytes or (hour >= 24 and not has_today)
+    saved = read_file("ldap/journal.jsonl")
+    if is_overtaken {
+      expect finish(waiting) == 2 and waiting.stderr().ends_with("run this again\n")
+      expect read_file("ldap/journal.jsonl") == saved
+    } else {
+      expect finish(waiting) == 0
+      expect run_command(command) == CommandResult { stdout: nothing_to_do }
+    }
   })
 }
 
