@@ -27,6 +27,8 @@
     leaves their memberships alone.
 12. A run with `--only` and then a full one, on the same file and day, if both finish, leave just what
     my file says, and welcome nobody twice.
+13. However long a run waits, it starts no plan that my file or the date has since overtaken. The
+    one limit is that a file which is piped in can't be read again.
 
 ## Other rules
 - A plan has suspensions first, then removals, additions, restorations and welcomes. So someone who
@@ -56,8 +58,14 @@
 - Correcting an address cancels no password. To cancel one, delete the user and add them again.
 - An address that the relay refuses stops the run, and holds up the welcomes after it, until the file
   is corrected or suspends that user.
-- The file and today's date are read once, so neither an edit nor midnight changes the plan at the
-  prompt. If another run has changed the directory by then, no step runs.
+- Any change to the file's text overtakes a plan, even in a comment, but saving the same text again
+  doesn't. That's checked once, when the run gets the directory to itself, so neither an edit nor
+  midnight stops a plan that has started.
+- A run that never gets that far isn't checked: a dry run, one that has nothing to do, or one that's
+  refused or not confirmed. Its answer is about the file as it was when the run started.
+- If another run has changed the directory since the plan was made, no step runs.
+- A named pipe or a terminal counts as piped in. `/dev/stdin` with `< FILE` is read again, which shows
+  an edit in place, but not a new file that has taken that name.
 - A run waits while another is carrying out its plan, but nobody waits for one that's at the prompt.
 - A folder with no directory in it counts as an empty directory, and the output says so. A damaged
   directory is refused, but damage that's all in the journal's last 256 bytes may be taken for a line

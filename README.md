@@ -88,12 +88,22 @@ joining a group, or being restored, would give them a role that the file doesn't
 waiting to be revoked, the plan is printed and then refused with exit code 2. Run without `--only`, or
 keep that grant in the file for now. A run that suspends or deletes its user is never refused for this.
 
+### Runs that wait
+A run may wait at the prompt, or for another run. Once it has the directory to itself, it checks that
+its plan still stands. No step runs, and it exits with 2 and asks you to run it again, if:
+- the file's text has changed, or can't be read
+- midnight in UTC has passed, and there's no `--today`
+- another run has changed the directory
+
+**A file that's piped in can't be read again,** so only the date and the directory are checked. A
+waiting run that was given its file through a pipe can still undo a lockout that you made meanwhile.
+
 ### Exit codes
 | Exit code | Meaning |
 |-|-|
 | 0 | The plan was carried out, there was nothing to do, or it was a dry run |
 | 1 | A step failed, even if output was then lost too |
-| 2 | No step ran, because of a problem with the options, the file or the directory, or because `--only` would give a role that the file doesn't |
+| 2 | No step ran, because of a problem with the options, the file or the directory, because the plan was overtaken, or because `--only` would give a role that the file doesn't |
 | 3 | Output couldn't be written. The error names the last step that ran, if any did |
 | 4 | The plan wasn't confirmed |
 | 5 | No step ran, because the plan would delete an active user |
@@ -143,6 +153,9 @@ keep that grant in the file for now. A run that suspends or deletes its user is 
   and the exit code isn't 0, even in a dry run. No other plan gets that refusal.
 - If a plan for one user would give them a role that they neither had before nor are meant to have,
   nothing is asked, no step runs and the exit code isn't 0, even in a dry run.
+- Before any step runs, and after the run has got its turn, it reads the file again and finds the text
+  that the plan was made from, unless the file was piped in. Without `--today`, it also finds that the
+  date is still the plan's.
 - No step runs in a dry run, or without `--yes` or the answer `yes`.
 - Steps are tried in order, and none is tried after a failure. Each is truly reported as `Done`,
   `Failed` or `Not run`, unless the output is lost or the run is killed.
@@ -168,9 +181,8 @@ src/mail_out.stet can open it. It also checks that a step reaches files and the 
 the directory and the mail sender, and that none of this program's modules but main prints or logs.
 
 ### Where the proofs stop
-- **"The file" and "today" mean as they were when the run started.** A run that has waited for another
-  still plans from those, so it can undo what a later run has done, even a suspension (see
-  REVIEWS.md). After an urgent lockout, let any waiting runs end, and check with `--dry-run`.
+- "The file" and "today" mean as they were just before the first step, and a piped file as it was when
+  the run started. An edit or a midnight after that doesn't stop the plan.
 - One proof says which changes a run asks the directory for, and another what the journal does when
   it's asked for those (src/whole_plan.stet). That they fit together in the command is only tested.
 - Writing a journal's line and reading a journal are proved apart. That the disk gives back what was
@@ -197,6 +209,7 @@ the directory and the mail sender, and that none of this program's modules but m
   a run has exited with 0.
 - That the error says how far a run got when its output is lost.
 - Two runs at once.
+- That a file which is piped in is only read once.
 - TLS and a login, against a small stand-in for a relay. Nothing tests a real mail server.
 
 With 50,000 users, planning took under a second. Creating them all took 160,001 steps and a little

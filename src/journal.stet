@@ -19,6 +19,9 @@ pub Damaged is Shown {
   fn text(self) -> LogLine { "line {@line_number} of journal.jsonl is damaged" }
 }
 
+// A run has the directory to itself, but hasn't written to it. Other runs wait until it's dropped.
+pub type Turn { folder: Path, lines: List<u8>, fake: FakeDirectory, lock: io.Lock }
+
 // The directory in a folder, open for changes. Other runs wait until it's dropped.
 pub type Journal { fake: FakeDirectory, file: io.Appender, lock: io.Lock }
 
@@ -51,28 +54,19 @@ pub fn read(folder: Path) -> Snapshot? {
   replay(try read_whole_lines(folder)).snapshot
 }
 
-// Creates an empty directory if there's none.
-pub fn open(folder: Path) -> Journal {
-  claim before io.read(path, _) { path == file_in(folder) }
-  claim before io.open_appender(path, _, _, _) {
-    path == file_in(folder) and io.save_private returned _
+// Makes the folder if there's none, but writes nothing in it.
+pub fn wait_for_turn(folder: Path) -> Turn {
+  claim never uses files except [files.read, io.lock, io.make_private_folders]
+  claim before io.read(path, _) { path == file_in(folder) and io.lock returned _ }
+  claim if succeeds {
+    result.folder == folder and (io.read returned _ or is_file_missing())
   }
 
-  // The fresh copy keeps every change.
-  claim before io.save_private(path, saved) {
-    path == file_in(folder)
-      and (io.read returned _ or is_file_missing())
-      and every io.read(_, _) returned contents {
-        every changes: List<Change> {
-          if holds_journal(contents, changes) { records(saved, changes) }
-        }
-      }
-  }
-
+  // The turn has every change.
   claim every io.read(_, _) returned contents {
     every changes: List<Change> {
       if succeeds and holds_journal(contents, changes) {
-        result.model().is_same(after_changes(changes))
+        records(result.lines, changes) and result.model().is_same(after_changes(changes))
       }
     }
   }
@@ -83,6 +77,19 @@ pub fn open(folder: Path) -> Journal {
   lock = io.lock("{folder}/")
   lines = read_whole_lines(folder) else []
   fake = replay(lines)
+  Turn { folder, lines, fake, lock }
+}
+
+// Creates an empty directory if there's none.
+pub fn open(take turn: Turn) -> Journal {
+  claim before io.save_private(path, saved) { path == file_in(turn.folder) and saved == turn.lines }
+  claim before io.open_appender(path, _, _, _) {
+    path == file_in(turn.folder) and io.save_private returned _
+  }
+
+  claim if succeeds { result.model().is_same(turn.model()) }
+
+  Turn { folder, lines, fake, lock } = take turn
 
   // A fresh copy has no torn end, and is all on the disk even if an earlier run's sync failed.
   io.save_private(file_in(folder), lines)
@@ -99,7 +106,9 @@ pub fn sync(folder: Path) {
 
 pub spec fn Journal.model(self) -> Model { model_of(@fake.snapshot) }
 
-pub fn Journal.holds(self, snapshot: Snapshot) -> Bool {
+pub spec fn Turn.model(self) -> Model { model_of(@fake.snapshot) }
+
+pub fn Turn.holds(self, snapshot: Snapshot) -> Bool {
   claim if identical(@fake.snapshot, snapshot) { result }
   claim if result { @model().is_same(model_of(snapshot)) } by {
     equal_snapshots(@fake.snapshot, snapshot)

@@ -10,7 +10,7 @@ fn with_groups(names: [accounts.Name]) -> Snapshot {
 }
 
 fn apply_to(folder: Path, change: Change) -> Directory.apply {
-  with Directory = open(folder) { Directory.apply(change) }
+  with Directory = open(wait_for_turn(folder)) { Directory.apply(change) }
 }
 
 fn write_journal(contents: [u8]) {
@@ -71,7 +71,7 @@ test "a damaged journal is refused, and left as it is" {
   contents = ops_line + each("nonsense\n", "\{\"create_group\":\"Dev\"}\n", ops_line)
   write_journal(contents)
   expect read("ldap") fails Damaged { line_number: 2 }
-  expect open("ldap") fails Damaged { line_number: 2 }
+  expect wait_for_turn("ldap") fails Damaged { line_number: 2 }
   expect io.read_text(file_in("ldap")) == contents
 }
 
@@ -114,7 +114,7 @@ test "damage before the last 256 bytes is refused, wherever it ends" (from: u16,
   write_journal(contents)
 
   expect read("ldap") fails Damaged { .. }
-  expect open("ldap") fails Damaged { .. }
+  expect wait_for_turn("ldap") fails Damaged { .. }
   expect io.read(file_in("ldap")) == contents
 }
 
@@ -129,7 +129,7 @@ test "carriage returns that cover a line aren't taken for padding" {
 test "a power cut while a line of any length is added loses at most that line" {
   contact = Contact { email: "ann@example.com", full_name: "é".repeat(each(1, 500)) }
   write_journal(ops_line)
-  with Directory = open("ldap") {
+  with Directory = open(wait_for_turn("ldap")) {
     Disk.power_loss_after = each(0..12)
     _ = Directory.apply(:create_user("ann", contact))
   }

@@ -38,6 +38,9 @@ Options is cli.Cli {
   only as "--only NAME"
 }
 
+// What the wanted accounts were made from. A file that's piped in can't be read again.
+data Source { text: Text, is_piped: Bool, day: Date }
+
 // Ends the command early, with a message for the administrator.
 data Stop { exit_code: FailureCode, message: Text }
 type FailureCode = u8 where it != 0
@@ -102,7 +105,7 @@ spec fn is_scope_of(options: Options, scope: Scope) -> Bool {
 
 fn reconcile(options: Options) {
   // Nothing is changed or mailed in a dry run, or before the plan has been confirmed.
-  claim before open_unchanged(_, _) { may_go_ahead(options) }
+  claim before open_unchanged(_, _, _) { may_go_ahead(options) }
   claim before carry_out(_, _, _) { may_go_ahead(options) }
   claim never uses files except [files.read, journal.read, journal.sync, open_unchanged, carry_out]
   claim never uses network except [carry_out]
@@ -135,8 +138,8 @@ fn reconcile(options: Options) {
   // There's one plan, which is made from the file and the directory that the options name.
   claim planner.plan.calls.size <= 1
   claim before planner.plan(current, wanted) {
-    (any read_wanted(file, _) returned found {
-      file == options.file.path() and identical(found, wanted)
+    (any read_wanted(source) returned found {
+      read_source(options.file.path()) returned source and identical(found, wanted)
     })
       and any read_current(folder) returned found {
         folder == options.directory.path() and identical(found, current)
@@ -144,7 +147,8 @@ fn reconcile(options: Options) {
   }
 
   // It's for the day that the options name, or else for the date in UTC at the start.
-  claim before read_wanted(_, today) {
+  claim read_source.calls.size <= 1
+  claim before read_source(_, today) {
     if options.today is some(day) {
       today == day
     } else {
@@ -166,12 +170,16 @@ fn reconcile(options: Options) {
   claim before print_plan(steps, _, _) { planner.limit returned steps }
   claim before confirm() { print_plan returned _ }
 
-  // It's carried out once, on that same directory, which still holds what the plan was made from.
+  // It's carried out once, and only if the file, the day and the directory are still those that it
+  // was made from. Nothing is asked after that check.
+  claim before confirm() { open_unchanged never called }
   claim before carry_out(steps, _, _) { is_printed_plan(steps) and carry_out never called }
   claim before carry_out(_, _, _) {
     any planner.plan(current, _) returned _ {
-      any open_unchanged(folder, planned_from) returned _ {
-        folder == options.directory.path() and identical(planned_from, current)
+      any open_unchanged(given, source, planned_from) returned _ {
+        identical(given, options)
+          and read_source returned source
+          and identical(planned_from, current)
       }
     }
   }
@@ -192,8 +200,8 @@ fn reconcile(options: Options) {
   }
 
   refuse_repeated_only()
-  today = options.today else time.date(Clock.now())
-  wanted = read_wanted(options.file.path(), today)
+  source = read_source(options.file.path(), options.today else time.date(Clock.now()))
+  wanted = read_wanted(source)
   current = read_current(options.directory.path())
   scope = choose_scope(options, current.accounts, wanted)
   full_plan = planner.plan(current, wanted)
@@ -223,7 +231,7 @@ fn reconcile(options: Options) {
     fail Stop { exit_code: 4, message: "the plan wasn't confirmed, so nothing was changed" }
   }
 
-  with Directory = open_unchanged(options.directory.path(), current), Mailer = mailer {
+  with Directory = open_unchanged(options, source, current), Mailer = mailer {
     carry_out(steps, scope, sender)
   }
 }
@@ -238,17 +246,37 @@ fn refuse_repeated_only() {
   }
 }
 
-fn read_wanted(file: Path, today: Date) -> Accounts {
+fn read_source(file: Path, day: Date) -> Source {
   claim if succeeds {
-    any io.read_text(path, _) returned text {
-      path == file and any accounts_file.parse(parsed, day) returned wanted {
-        parsed == text and day == today and identical(wanted, result)
-      }
+    result.day == day
+      and is_pipe(file) returned result.is_piped
+      and io.read_text(file) returned result.text
+  }
+
+  Source { is_piped: is_pipe(file), text: io.read_text(file), day } catch e {
+    fail cannot_start("{e}")
+  }
+}
+
+// A terminal counts too, since what was typed can't be read again.
+fn is_pipe(file: Path) -> Bool {
+  claim if succeeds and result {
+    any io.stat(path) returned found { path == file and found is some(stat) and stat.kind != :file }
+  }
+
+  io.stat(file) is some(stat) and stat.kind is :pipe | :socket | :char_device
+}
+
+fn read_wanted(source: Source) -> Accounts {
+  claim if succeeds {
+    any accounts_file.parse(text, day) returned wanted {
+      text == source.text and day == source.day and identical(wanted, result)
     }
   }
 
-  text = io.read_text(file) catch e { fail cannot_start("{e}") }
-  accounts_file.parse(text, today) catch mistake { fail cannot_start(mistake.describe()) }
+  accounts_file.parse(source.text, source.day) catch mistake {
+    fail cannot_start(mistake.describe())
+  }
 }
 
 fn read_current(folder: Path) -> Snapshot {
@@ -342,22 +370,53 @@ fn confirm() -> Bool {
   answer is some(line) and line.trim().equals_no_case_ascii("yes")
 }
 
-// The directory isn't locked while the administrator reads the plan, so another run may have
-// changed it. The plan that they confirmed would then be the wrong one.
-fn open_unchanged(folder: Path, planned_from: Snapshot) -> journal.Journal {
-  claim never uses files except [journal.open]
-  claim before journal.open(path) { path == folder }
+// While a run waits, at the prompt or for other runs, its plan may be overtaken. Carrying it out
+// could then undo what was done meanwhile, such as a lockout.
+fn open_unchanged(options: Options, source: Source, planned_from: Snapshot) -> journal.Journal {
+  claim never uses files except [files.read, journal.wait_for_turn, journal.open]
+  claim before journal.wait_for_turn(folder) { folder == options.directory.path() }
+
+  // The file and the date are looked at once the wait is over, and before anything is written.
+  claim before journal.open(_) {
+    journal.wait_for_turn returned _ and after journal.wait_for_turn(_) returned _ {
+      (source.is_piped or io.read_text(options.file.path()) returned source.text)
+        and (options.today is not none
+          or any Clock.now() returned now { time.date(now) == source.day })
+    }
+  }
+
   claim if succeeds {
     journal.open returned _ and result.model().is_same(model_of(planned_from))
   }
 
-  opened = journal.open(folder) catch e { fail cannot_start("can't open the directory: {e}") }
-  if not opened.holds(planned_from) {
-    fail cannot_start("the directory has changed since the plan was made, so run this again")
+  turn = journal.wait_for_turn(options.directory.path()) catch e { fail cannot_open("{e}") }
+  if not source.is_piped { refuse_changed_file(options.file.path(), source.text) }
+  if options.today is none and time.date(Clock.now()) != source.day {
+    fail overtaken("the date in UTC")
   }
 
-  opened
+  if not turn.holds(planned_from) { fail overtaken("the directory") }
+  journal.open(take turn) catch e { fail cannot_open("{e}") }
 }
+
+fn refuse_changed_file(file: Path, planned_from: Str) {
+  claim if succeeds {
+    any io.read_text(path, _) returned text { path == file and text == planned_from }
+  }
+
+  // Reading a pipe that has taken the file's place could hold up every other run for good.
+  is_same = (not is_pipe(file) and io.read_text(file) == planned_from) catch e {
+    fail cannot_start("the file can't be read any more ({e}), so run this again")
+  }
+
+  if not is_same { fail overtaken("the file") }
+}
+
+fn overtaken(what: Str) -> Stop {
+  cannot_start("{what} has changed since the plan was made, so run this again")
+}
+
+fn cannot_open(reason: Str) -> Stop { cannot_start("can't open the directory: {reason}") }
 
 table Status | label: Str {
   done       | "Done"

@@ -11,6 +11,11 @@ import ./fakes { FakeMailer, hash_of, it_desk, password_in }
 const command = "accounts --directory ldap --from it@example.com --outbox outbox"
 const ann_in_ops = "user ann ann@example.com Ann Lee\ngroup ops\nmember ann of ops\n"
 const nothing_to_do = "Nothing to do: the directory matches the file.\n"
+const file_changed = "provision: the file has changed since the plan was made, so run this again\n"
+
+const file_lost =
+  "provision: the file can't be read any more (\"accounts\": no such file or folder), "
+    + "so run this again\n"
 
 fn with_machine(scene: fn()) { scenarios.run(main, autostart: false, scene) }
 
@@ -203,19 +208,19 @@ test "a plan that has gone stale at the prompt isn't carried out" with scenarios
   })
 }
 
-test "a file that's edited at the prompt doesn't change the plan that runs" with scenarios {
+test "a file that's edited or removed at the prompt stops the plan" with scenarios {
+  is_removed = each(false, true)
   with_machine(() => {
     write_file("accounts", ann_in_ops)
     waiting = start_command(command)
     expect becomes_true(1s, () => waiting.stdout().contains("Type yes"))
-    write_file("accounts", "group dev\n")
+    if is_removed { remove_file("accounts") } else { write_file("accounts", "group dev\n") }
 
     waiting.type_text("yes\n")
-    expect waiting.wait_for_exit(1m) == 0
-    expect steps_in(waiting.stdout(), "Done: ") == steps_in(waiting.stdout(), "  ")
-
-    write_file("accounts", ann_in_ops)
-    expect run_command(command) == CommandResult { stdout: nothing_to_do }
+    expect waiting.wait_for_exit(1m) == 2
+    expect waiting.stdout().ends_with("Type yes to carry out this plan.\n")
+    expect waiting.stderr() == if is_removed { file_lost } else { file_changed }
+    expect read_file("ldap/journal.jsonl") is none
   })
 }
 
@@ -228,21 +233,29 @@ test "a bad --today is refused" with scenarios {
   })
 }
 
-test "today is the date in UTC when the run starts" with scenarios {
+test "today is the date in UTC, and a plan doesn't outlast it" with scenarios {
+  is_past_midnight = each(false, true)
   with_machine(() => {
     tomorrow = time.date(Clock.now() + 24h)
     write_file("accounts", "user ann ann@example.com\nsuspend ann until {tomorrow}\n")
     move_clock(tomorrow.start_of_day() - 1m - Clock.now())
     waiting = start_command(command)
     expect becomes_true(1s, () => waiting.stdout().contains("Type yes"))
+    expect steps_in(waiting.stdout(), "  ") == ["create suspended user ann as <ann@example.com>"]
 
-    move_clock(1m)
+    if is_past_midnight { move_clock(1m) }
     waiting.type_text("yes\n")
-    expect waiting.wait_for_exit(1m) == 0
-    expect steps_in(waiting.stdout(), "Done: ")
-      == ["create suspended user ann as <ann@example.com>"]
-    expect steps_in(run_command("{command} --yes").stdout, "Done: ")
-      == ["restore user ann", "mail ann a temporary password at ann@example.com"]
+    if is_past_midnight {
+      expect waiting.wait_for_exit(1m) == 2
+      expect waiting.stderr()
+        == "provision: the date in UTC has changed since the plan was made, so run this again\n"
+      expect read_file("ldap/journal.jsonl") is none
+    } else {
+      expect waiting.wait_for_exit(1m) == 0
+      move_clock(1m)
+      expect steps_in(run_command("{command} --yes").stdout, "Done: ")
+        == ["restore user ann", "mail ann a temporary password at ann@example.com"]
+    }
   })
 }
 
@@ -700,7 +713,6 @@ test "--only gives nobody a role that the file has dropped, and still locks them
 }
 
 const just_ann = "user ann ann@example.com\n"
-const file_changed = "provision: the file has changed since the plan was made, so run this again\n"
 
 // Each of these is an edit to a file that has just Ann, and the options that carry it out.
 table Urgent | text: Str                               | options: Str {
