@@ -8,7 +8,8 @@ import server/scenarios {
 import ./fake_directory { FakeDirectory }
 import ./fakes { FakeMailer, hash_of, it_desk, password_in }
 
-const command = "accounts --directory ldap --from it@example.com --outbox outbox"
+const usual_options = "--directory ldap --from it@example.com --outbox outbox"
+const command = "accounts {usual_options}"
 const ann_in_ops = "user ann ann@example.com Ann Lee\ngroup ops\nmember ann of ops\n"
 const nothing_to_do = "Nothing to do: the directory matches the file.\n"
 const file_changed = "provision: the file has changed since the plan was made, so run this again\n"
@@ -755,6 +756,29 @@ test "a run that was waiting doesn't undo an urgent one that went first" with sc
     expect exit_code == 2 and waiting.stderr() == file_changed
     expect run_command(command) == CommandResult { stdout: nothing_to_do }
     expect count_files_containing("Temporary password") == 1
+  })
+}
+
+test "a plan at the prompt doesn't undo a lockout that put everything back as it was"
+    with scenarios {
+  with_machine(() => {
+    locked_out = "{just_ann}suspend ann\n"
+    for text in [just_ann, locked_out] {
+      write_file("accounts", text)
+      expect run_command("{command} --yes").exit_code == 0
+    }
+
+    write_file("accounts", just_ann)
+    waiting = start_waiting(:at_prompt, command)
+    expect steps_in(run_command("{command} --yes").stdout, "Done: ") == ["restore user ann"]
+    write_file("urgent", locked_out)
+    expect run_command("urgent {usual_options} --yes --only ann").exit_code == 0
+
+    exit_code = finish(waiting)
+    expect steps_in(waiting.stdout(), "Done: ") == []
+    expect exit_code == 2
+    expect waiting.stderr()
+      == "provision: the directory has changed since the plan was made, so run this again\n"
   })
 }
 
