@@ -831,6 +831,61 @@ test "however a run waits, its plan runs just if nothing has overtaken it" (
   })
 }
 
+// What another run can do to Ann or beside her, and whether it's allowed to.
+table OtherFile | text: Str {
+  unchanged     | "user ann ann@example.com"
+  suspended     | "user ann ann@example.com\nsuspend ann"
+  moved         | "user ann ann@example.org"
+  with_role     | "user ann ann@example.com\nrole admin"
+  deleted       | ""
+}
+
+table OtherMode   | options: Str {
+  confirmed       | "--yes --delete-active"
+  unless_deleting | "--yes"
+  declined        | ""
+  dry             | "--dry-run"
+}
+
+test "a waiting plan runs just if no other run has carried out a step" (
+  is_at_prompt: Bool,
+  others: List<(OtherFile, OtherMode)>,
+  is_put_back: Bool,
+  is_line_torn: Bool,
+) with scenarios {
+  with_machine(() => {
+    write_file("accounts", just_ann)
+    expect run_command("{command} --yes").exit_code == 0
+    write_file("accounts", Draft.planned.text)
+    waiting = start_waiting(if is_at_prompt { :at_prompt } else { :to_change }, command)
+
+    var steps_run = 0
+    last_run: List<(OtherFile, OtherMode)> = if is_put_back {
+      [(:unchanged, :confirmed)]
+    } else {
+      []
+    }
+
+    for (file, mode) in others + last_run {
+      write_file("other", file.text)
+      result = run_command("other {usual_options} {mode.options}")
+      steps_run += steps_in(result.stdout, "Done: ").size
+    }
+
+    // This stands for a run that was killed before its first step was saved.
+    saved = read_file("ldap/journal.jsonl") else panic("it was made above")
+    if is_line_torn { write_file("ldap/journal.jsonl", saved + `{"suspend_us`) }
+
+    if steps_run > 0 {
+      expect finish(waiting) == 2 and waiting.stderr().ends_with("run this again\n")
+      expect read_file("ldap/journal.jsonl")?.trim_suffix(`{"suspend_us`) == saved
+    } else {
+      expect finish(waiting) == 0
+      expect run_command(command) == CommandResult { stdout: nothing_to_do }
+    }
+  })
+}
+
 const relay_command = "accounts --directory ldap --from it@example.com --yes"
 
 fn with_relay(scene: fn()) {
