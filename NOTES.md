@@ -27,8 +27,8 @@
     leaves their memberships alone.
 12. A run with `--only` and then a full one, on the same file and day, if both finish, leave just what
     my file says, and welcome nobody twice.
-13. However long a run waits, it starts no plan that my file or the date has since overtaken. The
-    one limit is that a file which is piped in can't be read again.
+13. However long a run waits, it starts no plan that my file, the date or another run has since
+    overtaken. The one limit is that a file which is piped in can't be read again.
 
 ## Other rules
 - A plan has suspensions first, then removals, additions, restorations and welcomes. So someone who
@@ -63,7 +63,8 @@
   midnight stops a plan that has started.
 - A run that never gets that far isn't checked: a dry run, one that has nothing to do, or one that's
   refused or not confirmed. Its answer is about the file as it was when the run started.
-- If another run has changed the directory since the plan was made, no step runs.
+- Another run's step overtakes a plan once it's in the journal. A welcome that failed doesn't, even if
+  its message went.
 - A named pipe or a terminal counts as piped in. `/dev/stdin` with `< FILE` is read again, which shows
   an edit in place, but not a new file that has taken that name.
 - A run waits while another is carrying out its plan, but nobody waits for one that's at the prompt.

@@ -93,7 +93,7 @@ A run may wait at the prompt, or for another run. Once it has the directory to i
 its plan still stands. No step runs, and it exits with 2 and asks you to run it again, if:
 - the file's text has changed, or can't be read
 - midnight in UTC has passed, and there's no `--today`
-- another run has changed the directory
+- another run has carried out any step since the plan was made, even one that was then undone
 
 **A file that's piped in can't be read again,** so only the date and the directory are checked. A
 waiting run that was given its file through a pipe can still undo a lockout that you made meanwhile.
@@ -187,7 +187,7 @@ the directory and the mail sender, and that none of this program's modules but m
   it's asked for those (src/whole_plan.stet). That they fit together in the command is only tested.
 - Writing a journal's line and reading a journal are proved apart. That the disk gives back what was
   written is only tested.
-- That the directory hasn't changed since the plan was made is checked on every run, before the
+- That the journal has just the lines that the plan was made from is checked on every run, before the
   first step. That the lock then keeps other runs out is only tested.
 - Only the mail-out step opens a password today. But the compiler would let another function in
   src/mail_out.stet `reveal` one, or put it in a panic's message, so review any change to that file.

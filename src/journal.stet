@@ -19,8 +19,12 @@ pub Damaged is Shown {
   fn text(self) -> LogLine { "line {@line_number} of journal.jsonl is damaged" }
 }
 
+// A directory as a run read it. Every step adds a line, so even steps that undo each other show in
+// `lines`. They leave out a torn end.
+pub data Reading { snapshot: Snapshot = Snapshot {}, lines: List<u8> = [] }
+
 // A run has the directory to itself, but hasn't written to it. Other runs wait until it's dropped.
-pub type Turn { folder: Path, lines: List<u8>, fake: FakeDirectory, lock: io.Lock }
+pub type Turn { folder: Path, pub readonly lines: List<u8>, fake: FakeDirectory, lock: io.Lock }
 
 // The directory in a folder, open for changes. Other runs wait until it's dropped.
 pub type Journal { fake: FakeDirectory, file: io.Appender, lock: io.Lock }
@@ -28,7 +32,7 @@ pub type Journal { fake: FakeDirectory, file: io.Appender, lock: io.Lock }
 spec fn is_file_missing() -> Bool { io.read failed io.Error { reason: :missing, .. } }
 
 // Returns none if there's no directory there yet. It writes nothing.
-pub fn read(folder: Path) -> Snapshot? {
+pub fn read(folder: Path) -> Reading? {
   claim never uses files except [files.read, io.lock]
   claim before io.read(path, _) { path == file_in(folder) }
 
@@ -36,7 +40,10 @@ pub fn read(folder: Path) -> Snapshot? {
   claim every io.read(_, _) returned contents {
     every changes: List<Change> {
       if holds_journal(contents, changes) {
-        succeeds and result is some(found) and model_of(found).is_same(after_changes(changes))
+        succeeds
+          and result is some(found)
+          and records(found.lines, changes)
+          and model_of(found.snapshot).is_same(after_changes(changes))
       }
     }
   }
@@ -51,7 +58,8 @@ pub fn read(folder: Path) -> Snapshot? {
   }
 
   _lock = io.lock("{folder}/", shared: true) catch io.Error { reason: :missing, .. } { return none }
-  replay(try read_whole_lines(folder)).snapshot
+  lines = try read_whole_lines(folder)
+  Reading { snapshot: replay(lines).snapshot, lines }
 }
 
 // Makes the folder if there's none, but writes nothing in it.
@@ -108,13 +116,16 @@ pub spec fn Journal.model(self) -> Model { model_of(@fake.snapshot) }
 
 pub spec fn Turn.model(self) -> Model { model_of(@fake.snapshot) }
 
-pub fn Turn.holds(self, snapshot: Snapshot) -> Bool {
-  claim if identical(@fake.snapshot, snapshot) { result }
-  claim if result { @model().is_same(model_of(snapshot)) } by {
-    equal_snapshots(@fake.snapshot, snapshot)
+// Whether no step has been carried out since that reading.
+pub fn Turn.is_still(self, earlier: Reading) -> Bool {
+  claim if @lines == earlier.lines and identical(@fake.snapshot, earlier.snapshot) { result }
+  claim if result {
+    @lines == earlier.lines and @model().is_same(model_of(earlier.snapshot))
+  } by {
+    equal_snapshots(@fake.snapshot, earlier.snapshot)
   }
 
-  @fake.snapshot == snapshot
+  @lines == earlier.lines and @fake.snapshot == earlier.snapshot
 }
 
 // After `unavailable`, memory may be ahead of the file, so open the journal again before going on.

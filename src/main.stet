@@ -8,7 +8,7 @@ import ./accounts { Accounts, Name }
 import ./accounts_file
 import ./delivery { Delivery }
 import ./directory { Directory, Snapshot }
-import ./journal
+import ./journal { Reading }
 import ./mail_out { Mailer }
 import ./plan_effects { model_of }
 import ./plan_rules { deletes_active, gives_no_unwanted_role }
@@ -136,13 +136,13 @@ fn reconcile(options: Options) {
   }
 
   // There's one plan, which is made from the file and the directory that the options name.
-  claim planner.plan.calls.size <= 1
+  claim planner.plan.calls.size <= 1 and read_current.calls.size <= 1
   claim before planner.plan(current, wanted) {
     (any read_wanted(source) returned found {
       read_source(options.file.path()) returned source and identical(found, wanted)
     })
       and any read_current(folder) returned found {
-        folder == options.directory.path() and identical(found, current)
+        folder == options.directory.path() and identical(found.snapshot, current)
       }
   }
 
@@ -179,7 +179,8 @@ fn reconcile(options: Options) {
       any open_unchanged(given, source, planned_from) returned _ {
         identical(given, options)
           and read_source returned source
-          and identical(planned_from, current)
+          and identical(planned_from.snapshot, current)
+          and any read_current(_) returned found { identical(found, planned_from) }
       }
     }
   }
@@ -202,7 +203,8 @@ fn reconcile(options: Options) {
   refuse_repeated_only()
   source = read_source(options.file.path(), options.today else time.date(Clock.now()))
   wanted = read_wanted(source)
-  current = read_current(options.directory.path())
+  reading = read_current(options.directory.path())
+  current = reading.snapshot
   scope = choose_scope(options, current.accounts, wanted)
   full_plan = planner.plan(current, wanted)
   full_size = full_plan.size
@@ -231,7 +233,7 @@ fn reconcile(options: Options) {
     fail Stop { exit_code: 4, message: "the plan wasn't confirmed, so nothing was changed" }
   }
 
-  with Directory = open_unchanged(options, source, current), Mailer = mailer {
+  with Directory = open_unchanged(options, source, reading), Mailer = mailer {
     carry_out(steps, scope, sender)
   }
 }
@@ -279,24 +281,20 @@ fn read_wanted(source: Source) -> Accounts {
   }
 }
 
-fn read_current(folder: Path) -> Snapshot {
+fn read_current(folder: Path) -> Reading {
   claim if succeeds {
     any journal.read(path) returned found {
       path == folder
-        and if found is some(snapshot) {
-          identical(result, snapshot)
-        } else {
-          result == Snapshot {}
-        }
+        and if found is some(reading) { identical(result, reading) } else { result == Reading {} }
     }
   }
 
   found = journal.read(folder) catch e { fail cannot_start("can't read the directory: {e}") }
-  if found is some(snapshot) { return snapshot }
+  if found is some(reading) { return reading }
 
   // The folder's name may have been mistyped, and then everyone would be welcomed again.
   print("There's no directory in that folder yet, so this starts from an empty one.")
-  Snapshot {}
+  Reading {}
 }
 
 // A mistyped name would otherwise have nothing to do, and a leaver would seem to be locked out.
@@ -372,7 +370,7 @@ fn confirm() -> Bool {
 
 // While a run waits, at the prompt or for other runs, its plan may be overtaken. Carrying it out
 // could then undo what was done meanwhile, such as a lockout.
-fn open_unchanged(options: Options, source: Source, planned_from: Snapshot) -> journal.Journal {
+fn open_unchanged(options: Options, source: Source, planned_from: Reading) -> journal.Journal {
   claim never uses files except [files.read, journal.wait_for_turn, journal.open]
   claim before journal.wait_for_turn(folder) { folder == options.directory.path() }
 
@@ -385,8 +383,14 @@ fn open_unchanged(options: Options, source: Source, planned_from: Snapshot) -> j
     }
   }
 
+  // The journal has just the lines that the plan was made from, so no step has run since.
+  claim before journal.open(turn) {
+    turn.lines == planned_from.lines
+      and any journal.wait_for_turn(_) returned waited_for { identical(waited_for, turn) }
+  }
+
   claim if succeeds {
-    journal.open returned _ and result.model().is_same(model_of(planned_from))
+    journal.open returned _ and result.model().is_same(model_of(planned_from.snapshot))
   }
 
   turn = journal.wait_for_turn(options.directory.path()) catch e { fail cannot_open("{e}") }
@@ -395,7 +399,7 @@ fn open_unchanged(options: Options, source: Source, planned_from: Snapshot) -> j
     fail overtaken("the date in UTC")
   }
 
-  if not turn.holds(planned_from) { fail overtaken("the directory") }
+  if not turn.is_still(planned_from) { fail overtaken("the directory") }
   journal.open(take turn) catch e { fail cannot_open("{e}") }
 }
 
