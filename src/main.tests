@@ -660,6 +660,27 @@ test "--only takes one user, spelled as in the file or the directory" with scena
   })
 }
 
+fn no_directory(folder: Str) -> CommandResult {
+  refused("there's no directory in \"{folder}\", and a run with --only doesn't create one")
+}
+
+test "--only is refused in a folder that has no directory, and creates nothing" with scenarios {
+  folder = each("lpad", "new/ldap", "other")
+  user = each("ann", "nobody")
+  flags = each("", "--yes", "--dry-run")
+  with_machine(() => {
+    write_file("accounts", "{ann_in_ops}suspend ann\n")
+    write_file("other/notes.txt", "This folder is for something else.")
+    arguments = "{command} --directory {folder} --only {user} {flags}"
+    expect run_command(arguments, input: "yes\n") == no_directory(folder)
+    expect names_in(".") == ["accounts", "other"] and names_in("other") == ["notes.txt"]
+  })
+}
+
+fn names_in(folder: Path) -> List<Text> {
+  io.list_names(folder) catch e { panic("{e}") }
+}
+
 test "after a failure, a rerun with the same --only does the rest of those steps" with scenarios {
   with_machine(() => {
     write_file("accounts", ann_in_ops)
