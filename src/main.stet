@@ -103,12 +103,20 @@ spec fn is_scope_of(options: Options, scope: Scope) -> Bool {
   if scope is :only(user) { options.only == user } else { options.only is none }
 }
 
+// The last time that the run looked, the folder had a directory in it.
+spec fn has_found_directory() -> Bool { last journal.read_whole_lines(_) returned some(_) }
+
 fn reconcile(options: Options) {
   // Nothing is changed or mailed in a dry run, or before the plan has been confirmed.
   claim before open_unchanged(_, _, _) { may_go_ahead(options) }
   claim before carry_out(_, _, _) { may_go_ahead(options) }
   claim never uses files except [files.read, journal.read, journal.sync, open_unchanged, carry_out]
   claim never uses network except [carry_out]
+
+  // With --only, nothing is printed or opened unless there's a directory.
+  claim before print(_) { options.only is none or journal.read returned some(_) }
+  claim before open_unchanged(_, _, _) { options.only is none or journal.read returned some(_) }
+  claim if succeeds { options.only is none or journal.read returned some(_) }
 
   // If the plan may not delete an active user and does, nothing is asked, no step runs, and even a
   // dry run fails.
@@ -373,6 +381,10 @@ fn confirm() -> Bool {
 fn open_unchanged(options: Options, source: Source, planned_from: Reading) -> journal.Journal {
   claim never uses files except [files.read, journal.wait_for_turn, journal.open]
   claim before journal.wait_for_turn(folder) { folder == options.directory.path() }
+
+  // With --only, nothing is made unless the directory is still there once the wait is over.
+  claim before io.make_private_folders(_) { options.only is none or has_found_directory() }
+  claim before journal.open(_) { options.only is none or has_found_directory() }
 
   // The file and the date are looked at once the wait is over, and before anything is written.
   claim before journal.open(_) {
