@@ -29,6 +29,7 @@
     my file says, and welcome nobody twice.
 13. However long a run waits, it starts no plan that my file, the date or another run has since
     overtaken. The one limit is that a file which is piped in can't be read again.
+14. A run with `--only` never creates a directory.
 
 ## Other rules
 - A plan has suspensions first, then removals, additions, restorations and welcomes. So someone who
@@ -68,9 +69,13 @@
 - A named pipe or a terminal counts as piped in. `/dev/stdin` with `< FILE` is read again, which shows
   an edit in place, but not a new file that has taken that name.
 - A run waits while another is carrying out its plan, but nobody waits for one that's at the prompt.
-- A folder with no directory in it counts as an empty directory, and the output says so. A damaged
-  directory is refused, but damage that's all in the journal's last 256 bytes may be taken for a line
-  that a crash tore. The next plan then has those steps again.
+- In a full run, a folder with no directory in it counts as an empty directory, and the output says
+  so. A folder has a directory if it has a journal, even an empty one. A full run that has nothing to
+  do, or is overtaken, makes none.
+- With `--only`, a mistake in the file is reported before a missing directory, and that before an
+  unknown user. A directory that goes away while the run waits is refused too.
+- A damaged directory is refused, but damage that's all in the journal's last 256 bytes may be taken
+  for a line that a crash tore. The next plan then has those steps again.
 - The journal has no checksums. One that's cut short, or edited into other valid lines, is believed,
   and the next plan redoes the lost steps, welcomes included.
 - In a directory made before there were suspensions, everyone is active. A build from that time takes

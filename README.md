@@ -82,6 +82,7 @@ and limit the run to her:
 them to groups or remove them, and create the groups that they join. The others wait for a later run,
 so a deletion among them doesn't get this one refused. NAME has to be a user in the file or the
 directory, the option can only be given once, and a mistake anywhere still refuses the whole file.
+Only a full run creates a directory, so `--only` refuses a folder that has none, even in a dry run.
 
 **Grants wait too,** so a joiner doesn't get a role that's new to their group until a full run. And if
 joining a group, or being restored, would give them a role that the file doesn't, because its grant is
@@ -153,6 +154,8 @@ waiting run that was given its file through a pipe can still undo a lockout that
   and the exit code isn't 0, even in a dry run. No other plan gets that refusal.
 - If a plan for one user would give them a role that they neither had before nor are meant to have,
   nothing is asked, no step runs and the exit code isn't 0, even in a dry run.
+- With `--only`, if the folder has no directory, nothing is printed on standard output or created, and
+  the exit code isn't 0. Nor is one created if it goes away while the run waits.
 - Before any step runs, and after the run has got its turn, it reads the file again and finds the text
   that the plan was made from, unless the file was piped in. Without `--today`, it also finds that the
   date is still the plan's.

@@ -62,28 +62,41 @@ pub fn read(folder: Path) -> Reading? {
   Reading { snapshot: replay(lines).snapshot, lines }
 }
 
-// Makes the folder if there's none, but writes nothing in it.
-pub fn wait_for_turn(folder: Path) -> Turn {
+// Writes no file. If there's no directory, `may_create` makes its folder, and otherwise this
+// returns none.
+pub fn wait_for_turn(folder: Path, may_create: Bool) -> Turn? {
   claim never uses files except [files.read, io.lock, io.make_private_folders]
   claim before io.read(path, _) { path == file_in(folder) and io.lock returned _ }
-  claim if succeeds {
-    result.folder == folder and (io.read returned _ or is_file_missing())
+  claim if succeeds and result is some(turn) {
+    turn.folder == folder and (io.read returned _ or (may_create and is_file_missing()))
   }
 
   // The turn has every change.
   claim every io.read(_, _) returned contents {
     every changes: List<Change> {
       if succeeds and holds_journal(contents, changes) {
-        records(result.lines, changes) and result.model().is_same(after_changes(changes))
+        result is some(turn)
+          and records(turn.lines, changes)
+          and turn.model().is_same(after_changes(changes))
       }
     }
   }
 
-  claim if succeeds and is_file_missing() { result.model().is_same(Model.empty()) }
+  claim if succeeds and is_file_missing() and result is some(turn) {
+    turn.model().is_same(Model.empty())
+  }
 
-  io.make_private_folders(folder)
-  lock = io.lock("{folder}/")
-  lines = read_whole_lines(folder) else []
+  if may_create { io.make_private_folders(folder) }
+  lock = io.lock("{folder}/") catch io.Error { reason: :missing, .. } { return none }
+  found = read_whole_lines(folder)
+  if not may_create {
+    if found is none { return none }
+
+    // The folder is there, so this only checks who else has access to it.
+    io.make_private_folders(folder)
+  }
+
+  lines = found else []
   fake = replay(lines)
   Turn { folder, lines, fake, lock }
 }

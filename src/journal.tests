@@ -9,8 +9,12 @@ fn with_groups(names: [accounts.Name]) -> Snapshot {
   Snapshot { accounts: Accounts { groups: Set.of(names) } }
 }
 
+fn open_or_create(folder: Path) -> Journal {
+  open(wait_for_turn(folder, may_create: true) else panic("the folder was just made"))
+}
+
 fn apply_to(folder: Path, change: Change) -> Directory.apply {
-  with Directory = open(wait_for_turn(folder)) { Directory.apply(change) }
+  with Directory = open_or_create(folder) { Directory.apply(change) }
 }
 
 fn write_journal(contents: [u8]) {
@@ -71,7 +75,7 @@ test "a damaged journal is refused, and left as it is" {
   contents = ops_line + each("nonsense\n", "\{\"create_group\":\"Dev\"}\n", ops_line)
   write_journal(contents)
   expect read("ldap") fails Damaged { line_number: 2 }
-  expect wait_for_turn("ldap") fails Damaged { line_number: 2 }
+  expect open_or_create("ldap") fails Damaged { line_number: 2 }
   expect io.read_text(file_in("ldap")) == contents
 }
 
@@ -114,7 +118,7 @@ test "damage before the last 256 bytes is refused, wherever it ends" (from: u16,
   write_journal(contents)
 
   expect read("ldap") fails Damaged { .. }
-  expect wait_for_turn("ldap") fails Damaged { .. }
+  expect open_or_create("ldap") fails Damaged { .. }
   expect io.read(file_in("ldap")) == contents
 }
 
@@ -129,7 +133,7 @@ test "carriage returns that cover a line aren't taken for padding" {
 test "a power cut while a line of any length is added loses at most that line" {
   contact = Contact { email: "ann@example.com", full_name: "é".repeat(each(1, 500)) }
   write_journal(ops_line)
-  with Directory = open(wait_for_turn("ldap")) {
+  with Directory = open_or_create("ldap") {
     Disk.power_loss_after = each(0..12)
     _ = Directory.apply(:create_user("ann", contact))
   }

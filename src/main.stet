@@ -149,8 +149,8 @@ fn reconcile(options: Options) {
     (any read_wanted(source) returned found {
       read_source(options.file.path()) returned source and identical(found, wanted)
     })
-      and any read_current(folder) returned found {
-        folder == options.directory.path() and identical(found.snapshot, current)
+      and any read_current(given) returned found {
+        identical(given, options) and identical(found.snapshot, current)
       }
   }
 
@@ -211,7 +211,7 @@ fn reconcile(options: Options) {
   refuse_repeated_only()
   source = read_source(options.file.path(), options.today else time.date(Clock.now()))
   wanted = read_wanted(source)
-  reading = read_current(options.directory.path())
+  reading = read_current(options)
   current = reading.snapshot
   scope = choose_scope(options, current.accounts, wanted)
   full_plan = planner.plan(current, wanted)
@@ -289,20 +289,29 @@ fn read_wanted(source: Source) -> Accounts {
   }
 }
 
-fn read_current(folder: Path) -> Reading {
+fn read_current(options: Options) -> Reading {
+  claim before print(_) { options.only is none }
+  claim if succeeds { options.only is none or journal.read returned some(_) }
   claim if succeeds {
     any journal.read(path) returned found {
-      path == folder
+      path == options.directory.path()
         and if found is some(reading) { identical(result, reading) } else { result == Reading {} }
     }
   }
 
+  folder = options.directory.path()
   found = journal.read(folder) catch e { fail cannot_start("can't read the directory: {e}") }
   if found is some(reading) { return reading }
+  if options.only is not none { fail no_directory(folder) }
 
   // The folder's name may have been mistyped, and then everyone would be welcomed again.
   print("There's no directory in that folder yet, so this starts from an empty one.")
   Reading {}
+}
+
+// The folder's name may have been mistyped, and a leaver would then seem to be locked out.
+fn no_directory(folder: Path) -> Stop {
+  cannot_start("there's no directory in \"{folder.display()}\", and only a full run creates one")
 }
 
 // A mistyped name would otherwise have nothing to do, and a leaver would seem to be locked out.
@@ -380,7 +389,7 @@ fn confirm() -> Bool {
 // could then undo what was done meanwhile, such as a lockout.
 fn open_unchanged(options: Options, source: Source, planned_from: Reading) -> journal.Journal {
   claim never uses files except [files.read, journal.wait_for_turn, journal.open]
-  claim before journal.wait_for_turn(folder) { folder == options.directory.path() }
+  claim before journal.wait_for_turn(folder, _) { folder == options.directory.path() }
 
   // With --only, nothing is made unless the directory is still there once the wait is over.
   claim before io.make_private_folders(_) { options.only is none or has_found_directory() }
@@ -388,7 +397,7 @@ fn open_unchanged(options: Options, source: Source, planned_from: Reading) -> jo
 
   // The file and the date are looked at once the wait is over, and before anything is written.
   claim before journal.open(_) {
-    journal.wait_for_turn returned _ and after journal.wait_for_turn(_) returned _ {
+    journal.wait_for_turn returned _ and after journal.wait_for_turn(_, _) returned _ {
       (source.is_piped or io.read_text(options.file.path()) returned source.text)
         and (options.today is not none
           or any Clock.now() returned now { time.date(now) == source.day })
@@ -398,14 +407,19 @@ fn open_unchanged(options: Options, source: Source, planned_from: Reading) -> jo
   // The journal has just the lines that the plan was made from, so no step has run since.
   claim before journal.open(turn) {
     turn.lines == planned_from.lines
-      and any journal.wait_for_turn(_) returned waited_for { identical(waited_for, turn) }
+      and any journal.wait_for_turn(_, _) returned some(waited_for) { identical(waited_for, turn) }
   }
 
   claim if succeeds {
     journal.open returned _ and result.model().is_same(model_of(planned_from.snapshot))
   }
 
-  turn = journal.wait_for_turn(options.directory.path()) catch e { fail cannot_open("{e}") }
+  folder = options.directory.path()
+  found = journal.wait_for_turn(folder, may_create: options.only is none) catch e {
+    fail cannot_open("{e}")
+  }
+
+  turn = take found else fail no_directory(folder)
   if not source.is_piped { refuse_changed_file(options.file.path(), source.text) }
   if options.today is none and time.date(Clock.now()) != source.day {
     fail overtaken("the date in UTC")

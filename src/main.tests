@@ -528,12 +528,16 @@ const three_joiners = """
   grant admin on db to ops
   """
 
+fn make_empty_directory() { write_file("ldap/journal.jsonl", "") }
+
 test "one user is let in, and later one is locked out, while the rest waits" with scenarios {
   with_machine(() => {
     write_file("accounts", three_joiners)
+    expect run_command("{command} --yes --only ann") == missing_directory("ldap")
+
+    make_empty_directory()
     expect run_command("{command} --yes --only ann") == CommandResult {
       stdout: """
-        There's no directory in that folder yet, so this starts from an empty one.
         Plan for ann: 4 steps (7 left out)
           1. create user ann as Ann Lee <ann@example.com>
           2. create group ops
@@ -660,8 +664,8 @@ test "--only takes one user, spelled as in the file or the directory" with scena
   })
 }
 
-fn no_directory(folder: Str) -> CommandResult {
-  refused("there's no directory in \"{folder}\", and a run with --only doesn't create one")
+fn missing_directory(folder: Str) -> CommandResult {
+  refused("there's no directory in \"{folder}\", and only a full run creates one")
 }
 
 test "--only is refused in a folder that has no directory, and creates nothing" with scenarios {
@@ -671,9 +675,26 @@ test "--only is refused in a folder that has no directory, and creates nothing" 
   with_machine(() => {
     write_file("accounts", "{ann_in_ops}suspend ann\n")
     write_file("other/notes.txt", "This folder is for something else.")
+    names = names_in(".")
     arguments = "{command} --directory {folder} --only {user} {flags}"
-    expect run_command(arguments, input: "yes\n") == no_directory(folder)
-    expect names_in(".") == ["accounts", "other"] and names_in("other") == ["notes.txt"]
+    expect run_command(arguments, input: "yes\n") == missing_directory(folder)
+    expect names_in(".") == names and names_in("other") == ["notes.txt"]
+  })
+}
+
+test "--only doesn't bring back a directory that goes away while it waits" with scenarios {
+  wait = each(Wait.all)
+  saved = each("", `{"create_group":"ops"}` + "\n")
+  removed: Path = if each(false, true) { "ldap" } else { "ldap/journal.jsonl" }
+  with_machine(() => {
+    write_file("accounts", ann_in_ops)
+    write_file("ldap/journal.jsonl", saved)
+    waiting = start_waiting(wait, "{command} --only ann")
+    io.remove_tree(removed) catch e { panic("{e}") }
+    left = names_in(".")
+
+    expect finish(waiting) == 2 and waiting.stderr() == missing_directory("ldap").stderr
+    expect names_in(".") == left and read_file("ldap/journal.jsonl") is none
   })
 }
 
@@ -683,6 +704,7 @@ fn names_in(folder: Path) -> List<Text> {
 
 test "after a failure, a rerun with the same --only does the rest of those steps" with scenarios {
   with_machine(() => {
+    make_empty_directory()
     write_file("accounts", ann_in_ops)
     write_file("outbox", "This file is in the folder's way.")
     failed = run_command("{command} --yes --only ann")
@@ -1081,13 +1103,17 @@ test "two administrators who run at once don't repeat each other's steps" with s
 }
 
 test "a run for one user and a full run at once welcome nobody twice" with scenarios {
+  has_directory = each(false, true)
   with_relay(() => {
+    if has_directory { make_empty_directory() }
     write_file("accounts", three_joiners)
     since = checkpoint()
     commands = [relay_command, "{relay_command} --only ann"]
     results = simulate(only: [], () => tasks.map_index(2, index => run_command(commands[index])))
-    for result in results {
-      expect result.exit_code == 0 or result.stderr.contains("has changed since the plan was made")
+    for index, result in results {
+      expect result.exit_code == 0
+        or result.stderr.contains("has changed since the plan was made")
+        or (index == 1 and not has_directory and result == missing_directory("ldap"))
     }
 
     expect run_command(relay_command).exit_code == 0
