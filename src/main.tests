@@ -631,6 +631,50 @@ test "one user is let in, and later one is locked out, while the rest waits" wit
   })
 }
 
+test "a lockout that's lost in a comment shows, and is then carried out" with scenarios {
+  flags = each("--yes", "--dry-run")
+  with_machine(() => {
+    listed = "user ann ann@example.com Ann Lee\n# end of list"
+    write_file("accounts", listed)
+    expect run_command("{command} --yes").exit_code == 0
+
+    write_file("accounts", "{listed}suspend ann\n")
+    expect run_command("{command} {flags} --only ann")
+      == CommandResult { stdout: "Nothing to do for ann, who is active.\n" }
+
+    write_file("accounts", "{listed}\nsuspend ann\n")
+    expect run_command("{command} --yes --only ann") == CommandResult {
+      stdout: """
+        Plan for ann: 1 step (0 left out)
+          1. suspend user ann
+        Done: 1. suspend user ann
+        The steps for ann are done.
+
+        """,
+    }
+
+    joiner = "user bob bob@example.com\ngroup ops\nrole admin\nmember bob of ops\n"
+    write_file("accounts", "{listed}\nsuspend ann\n{joiner}grant admin on db to ops\n")
+    expect run_command("{command} {flags} --only ann")
+      == CommandResult { stdout: "Nothing to do for ann, who is suspended.\n" }
+    expect run_command("{command} --yes --only bob") == CommandResult {
+      stdout: """
+        Plan for bob: 4 steps (2 left out)
+          1. create user bob as <bob@example.com>
+          2. create group ops
+          3. add bob to ops
+          4. mail bob a temporary password at bob@example.com
+        Done: 1. create user bob as <bob@example.com>
+        Done: 2. create group ops
+        Done: 3. add bob to ops
+        Done: 4. mail bob a temporary password at bob@example.com
+        The steps for bob are done.
+
+        """,
+    }
+  })
+}
+
 fn unknown_user(name: Str) -> CommandResult {
   refused("there's no user '{name}' in the file or the directory")
 }
