@@ -103,6 +103,16 @@ spec fn is_scope_of(options: Options, scope: Scope) -> Bool {
   if scope is :only(user) { options.only == user } else { options.only is none }
 }
 
+// The only line that was printed says truly what the directory holds of this user.
+spec fn has_told_standing(user: Name, held: Accounts) -> Bool {
+  print.calls.size == 1
+    and if held.is_active(user) {
+      print("Nothing to do for {user}, who is active.") returned _
+    } else {
+      held.users.has(user) and print("Nothing to do for {user}, who is suspended.") returned _
+    }
+}
+
 // The last time that the run looked, the folder had a directory in it.
 spec fn has_found_directory() -> Bool { last journal.read_whole_lines(_) returned some(_) }
 
@@ -205,6 +215,15 @@ fn reconcile(options: Options) {
     any planner.limit(_, _, _) returned steps {
       steps.is_empty()
         or if options.dry_run { print_plan(steps) returned _ } else { carry_out(steps) returned _ }
+    }
+  }
+
+  // If there's nothing to do for a user, it says whether they're active.
+  claim if succeeds {
+    any planner.plan(current, _) returned _ {
+      any planner.limit(_, scope, _) returned steps {
+        if steps.is_empty() and scope is :only(user) { has_told_standing(user, current.accounts) }
+      }
     }
   }
 
