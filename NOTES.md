@@ -30,6 +30,7 @@
 13. However long a run waits, it starts no plan that my file, the date or another run has since
     overtaken. The one limit is that a file which is piped in can't be read again.
 14. A run with `--only` never creates a directory.
+15. When `--only` has nothing to do, it tells me truly whether that user is active.
 
 ## Other rules
 - A plan has suspensions first, then removals, additions, restorations and welcomes. So someone who

@@ -78,6 +78,9 @@ and limit the run to her:
     Done: 1. suspend user ann
     The steps for ann are done.
 
+If no step is needed, it prints `Nothing to do for ann, who is suspended.` If it says `who is active`,
+she isn't locked out, so check her `suspend` line.
+
 `--only NAME` keeps the steps that create, update, suspend, restore, delete or welcome that user, add
 them to groups or remove them, and create the groups that they join. The others wait for a later run,
 so a deletion among them doesn't get this one refused. NAME has to be a user in the file or the
@@ -156,6 +159,8 @@ waiting run that was given its file through a pipe can still undo a lockout that
   nothing is asked, no step runs and the exit code isn't 0, even in a dry run.
 - With `--only`, if the folder has no directory, nothing is printed on standard output or created, and
   the exit code isn't 0. Nor is one created if it goes away while the run waits.
+- If `--only` has nothing to do, its one line says truly whether that user is active or suspended in
+  the directory, as the run read it.
 - Before any step runs, and after the run has got its turn, it reads the file again and finds the text
   that the plan was made from, unless the file was piped in. Without `--today`, it also finds that the
   date is still the plan's.

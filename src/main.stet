@@ -10,7 +10,7 @@ import ./delivery { Delivery }
 import ./directory { Directory, Snapshot }
 import ./journal { Reading }
 import ./mail_out { Mailer }
-import ./plan_effects { model_of }
+import ./plan_effects { empty_plan_has_its_user, model_of }
 import ./plan_rules { deletes_active, gives_no_unwanted_role }
 import ./planner { Scope, Step }
 import ./runner
@@ -243,10 +243,11 @@ fn reconcile(options: Options) {
       }
     }
 
-    return print(match scope {
-      :everyone => "Nothing to do: the directory matches the file."
-      :only(user) => "Nothing to do for {user}."
-    })
+    if scope is :only(user) {
+      proof empty_plan_has_its_user(current, wanted, user)
+    }
+
+    return print_nothing_to_do(scope, current.accounts)
   }
 
   print_plan(steps, scope, full_size - steps.size)
@@ -545,6 +546,19 @@ fn report(status: Status, index: Int, step: Step) {
   }
 
   print("{status.label}: {numbered(index, step)}")
+}
+
+// "Nothing to do" alone could be taken to mean that a lockout is already in effect.
+fn print_nothing_to_do(scope: Scope, held: Accounts) {
+  claim if succeeds and scope is :only(user) and held.users.has(user) {
+    has_told_standing(user, held)
+  }
+
+  print(match scope {
+    :everyone => "Nothing to do: the directory matches the file."
+    :only(user) if held.is_active(user) => "Nothing to do for {user}, who is active."
+    :only(user) => "Nothing to do for {user}, who is suspended."
+  })
 }
 
 fn print_plan(steps: [Step], scope: Scope, left_out: Int) {

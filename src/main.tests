@@ -553,7 +553,7 @@ test "one user is let in, and later one is locked out, while the rest waits" wit
     }
 
     expect run_command("{command} --yes --only ann")
-      == CommandResult { stdout: "Nothing to do for ann.\n" }
+      == CommandResult { stdout: "Nothing to do for ann, who is active.\n" }
     expect run_command("{command} --yes") == carried_out([
       "create user bob as <bob@example.com>",
       "create user cy as <cy@example.com>",

@@ -57,6 +57,14 @@ pub proof fn user_ends_as_wanted(current: Snapshot, wanted: Accounts, user: Name
   if wanted.users.has(user) { track_welcome(current, wanted, steps, user) }
 }
 
+// If there's nothing to do for a user whom the file names, the directory has them.
+pub proof fn empty_plan_has_its_user(current: Snapshot, wanted: Accounts, user: Name) {
+  require limit(plan(current, wanted), :only(user), wanted).is_empty()
+  claim current.accounts.users.has(user) == wanted.users.has(user)
+
+  user_ends_as_wanted(current, wanted, user)
+}
+
 // A full plan afterward has just the steps that were left out, and yields the wanted accounts.
 pub proof fn full_run_does_the_rest(
   current: Snapshot,
