@@ -29,15 +29,24 @@ listener = socket.create_server(("127.0.0.1", int(os.environ["PORT"])))
 listener.settimeout(30)
 
 
-def serve(offers):
+def serve(listener, offers, demands_tls_at):
     """Talks to one client, and returns what it sent in the clear and what it sent over TLS."""
     connection, _ = listener.accept()
     connection.settimeout(30)
+    heard = [b""]
+    if listener.getsockname()[1] == 465:
+        connection = tls.wrap_socket(connection, server_side=True)
+        heard.append(b"")
+
     connection.sendall(b"220 relay\r\n")
-    lines, heard, is_in_message = connection.makefile("rb"), [b""], False
+    lines, is_in_message = connection.makefile("rb"), False
     while (line := lines.readline()) not in (b"", b"QUIT\r\n"):
         heard[-1] += line
         if is_in_message and line != b".\r\n":
+            continue
+        if demands_tls_at and line.startswith(demands_tls_at) and len(heard) == 1:
+            connection.sendall(b"530 issue STARTTLS first\r\n")
+            is_in_message = False
             continue
         is_in_message = line == b"DATA\r\n"
 
@@ -60,18 +69,18 @@ def serve(offers):
     return heard[0], b"".join(heard[1:])
 
 
-def provision(address, offers, settings):
+def provision(address, offers, settings, listener=listener, demands_tls_at=()):
     Path("accounts").write_text(f"user zoe {address}\n", encoding="utf-8")
     directory = tempfile.mkdtemp(dir=".")
     process = subprocess.Popen(
         [os.environ["PROGRAM"], "accounts", "--directory", directory, "--from", "it@example.com", "--yes"],
-        env={"SMTP": "localhost:" + os.environ["PORT"], **settings},
+        env={"SMTP": f"localhost:{listener.getsockname()[1]}", **settings},
         stdout=subprocess.DEVNULL,
         stderr=subprocess.PIPE,
         encoding="utf-8",
     )
     try:
-        clear, private = serve(offers)
+        clear, private = serve(listener, offers, demands_tls_at)
         _, error = process.communicate(timeout=30)
     finally:
         process.kill()
@@ -106,3 +115,20 @@ for has_login, is_ascii, *is_offered in itertools.product([False, True], repeat=
 code, error, clear, private = provision("zoe@example.com", features, login)
 assert code == 1 and "certificate isn't trusted" in error, error
 assert clear.endswith(b"STARTTLS\r\n") and private == b"", (clear, private)
+
+# A relay on this machine may demand STARTTLS, though it needs no login.
+required = {"SMTP_TLS": "required"}
+sending = (b"MAIL", b"RCPT", b"DATA")
+code, error, _, private = provision("zoe@example.com", features, {**required, **trust}, listener, sending)
+assert code == 0 and b"Temporary password" in private, error
+
+try:
+    tls_listener = socket.create_server(("127.0.0.1", 465))
+except OSError as reason:
+    Path(os.environ["SKIP_FILE"]).write_text(f"the rest passed, but it can't listen on port 465: {reason}")
+    sys.exit(0)
+
+# On port 465 it speaks TLS from the start.
+tls_listener.settimeout(30)
+code, error, _, private = provision("zoe@example.com", [], trust, tls_listener)
+assert code == 0 and b"Temporary password" in private, error
