@@ -116,11 +116,28 @@ code, error, clear, private = provision("zoe@example.com", features, login)
 assert code == 1 and "certificate isn't trusted" in error, error
 assert clear.endswith(b"STARTTLS\r\n") and private == b"", (clear, private)
 
-# A relay on this machine may demand STARTTLS, though it needs no login.
 required = {"SMTP_TLS": "required"}
-sending = (b"MAIL", b"RCPT", b"DATA")
-code, error, _, private = provision("zoe@example.com", features, {**required, **trust}, listener, sending)
-assert code == 0 and b"Temporary password" in private, error
+choices = [{}, required, login, {**required, **login}]
+
+# A relay may demand TLS at any point. If TLS was asked for, the message goes over it. Otherwise the
+# error says how to ask.
+demands = [(), (b"EHLO", b"HELO"), (b"MAIL", b"RCPT", b"DATA"), (b"RCPT", b"DATA"), (b"DATA",), (b".\r\n",)]
+for settings, demand in itertools.product(choices, demands):
+    if settings and b"EHLO" in demand:
+        continue  # No client can ask for TLS before EHLO.
+    code, error, clear, private = provision("zoe@example.com", features, {**settings, **trust}, listener, demand)
+    case = (settings, demand, error)
+    if settings:
+        assert code == 0 and clear.endswith(b"STARTTLS\r\n") and b"Temporary password" in private, case
+    elif demand:
+        assert code == 1 and "code 530" in error and "SMTP_TLS=required" in error, case
+    else:
+        assert code == 0 and b"Temporary password" in clear, case
+
+# TLS that's required is never done without.
+for offers, settings in [([], {**required, **trust}), (features, required)]:
+    code, error, clear, private = provision("zoe@example.com", offers, settings)
+    assert code == 1 and b"MAIL" not in clear + private, (offers, error)
 
 try:
     tls_listener = socket.create_server(("127.0.0.1", 465))
@@ -128,7 +145,8 @@ except OSError as reason:
     Path(os.environ["SKIP_FILE"]).write_text(f"the rest passed, but it can't listen on port 465: {reason}")
     sys.exit(0)
 
-# On port 465 it speaks TLS from the start.
+# Port 465 has TLS from the start, whatever the settings and however it's spelled.
 tls_listener.settimeout(30)
-code, error, _, private = provision("zoe@example.com", [], trust, tls_listener)
-assert code == 0 and b"Temporary password" in private, error
+for settings in [*choices, {"SMTP": "localhost:0465"}]:
+    code, error, _, private = provision("zoe@example.com", ["AUTH PLAIN"], {**settings, **trust}, tls_listener)
+    assert code == 0 and b"Temporary password" in private, (settings, error)
