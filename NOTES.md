@@ -85,7 +85,9 @@
 - If a run is killed, even by Ctrl-C, the step after the last `Done` may have run too. The next plan
   shows which. The outbox may be left with a hidden, private file whose password never works.
 - A run with any step to carry out needs `--from`, and a relay or an outbox, even if it sends no mail.
-- A relay has to use TLS, unless it's on this machine and needs no login. `SMTP=log` is refused. Only
-  the code of a relay's reply is shown, and never its words.
+- `SMTP=log` is refused. Only the code of a relay's reply is shown, and never its words.
+- `SMTP_TLS` has to be exactly `required`, so an empty one is refused. Like `SMTP`, it's only looked at
+  by a run that has steps to carry out and no `--outbox`.
+- With TLS, a relay on this machine needs a trusted certificate like any other.
 - The directory keeps its whole history, including the hashes of temporary passwords. Signing in, and
   changing or expiring a password, are outside this program.

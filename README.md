@@ -38,6 +38,8 @@ then reports each step as `Done`, `Failed` or `Not run`. After a failure, run it
 
 `--outbox` writes each welcome message to a private .eml file. To send them, leave it out, and set
 `SMTP` to a relay's `HOST:PORT`, and `SMTP_LOGIN` to `user:password@HOST` if it needs a login.
+Mail goes over TLS, except to a relay on this machine that has no login and isn't on port 465. Set
+`SMTP_TLS=required` if that one needs TLS too.
 
 ### Joiners, leavers and leave
     # A joiner: the account is prepared now, and starts to work on the first day.
@@ -218,7 +220,8 @@ the directory and the mail sender, and that none of this program's modules but m
 - That the error says how far a run got when its output is lost.
 - Two runs at once.
 - That a file which is piped in is only read once.
-- TLS and a login, against a small stand-in for a relay. Nothing tests a real mail server.
+- When TLS is used, and a login, against a small stand-in for a relay. Port 465 is only tried where
+  the tests may listen on it. Nothing tests a real mail server.
 
 With 50,000 users, planning took under a second. Creating them all took 160,001 steps and a little
 over two minutes, since each step waits for the disk. Suspending or restoring them all took 10 to 15

@@ -7,7 +7,7 @@ import uuid
 import server/mail
 import ./mail_out { Mailer }
 
-pub type Delivery = outbox(folder: Path) | relay(mail.Relay)
+pub type Delivery = outbox(folder: Path) | relay(mail.Relay, has_tls: Bool)
 
 pub Delivery is Mailer {
   fn send(self, message: smtp.Mail) -> Mailer.send {
@@ -27,7 +27,7 @@ pub Delivery is Mailer {
     claim never uses network except [mail.send]
 
     // It's always tried, unless it can't be written or the outbox can't be made.
-    claim if self is :relay(_) {
+    claim if self is :relay(_, _) {
       mail.send called
     } else {
       io.save_private called or smtp.Mail.write failed or io.make_private_folders failed
@@ -35,7 +35,7 @@ pub Delivery is Mailer {
 
     match self {
       :outbox(folder) => save_in_outbox(folder, message)
-      :relay(relay) => send_to_relay(relay, message)
+      :relay(relay, has_tls) => send_to_relay(relay, has_tls, message)
     }
   }
 }
@@ -54,7 +54,10 @@ fn save_in_outbox(folder: Path, message: smtp.Mail) -> Mailer.send {
   :sent
 }
 
-// TLS is required, except for a relay on this machine that needs no login.
+// A relay on this port expects TLS from the start, so it never greets a client that has none.
+const tls_port = 465
+
+// TLS is only left out for a relay on this machine, and only if no setting calls for it.
 pub fn relay_from_settings() -> Delivery {
   address =
     Env.get("SMTP") else fail error.other("set SMTP to a relay's HOST:PORT, or use --outbox")
@@ -63,22 +66,36 @@ pub fn relay_from_settings() -> Delivery {
   if address == "log" { fail error.other("SMTP=log would put passwords in the log") }
 
   // The library's own message for this would suggest SMTP=log.
-  with_tls = mail.relay("SMTP") catch _ { fail error.other("SMTP has to be in the form HOST:PORT") }
-  if settings.has("SMTP_LOGIN") { return :relay(with_tls.with_login_from_env("SMTP_LOGIN")) }
+  (with_tls, peer) = (mail.relay("SMTP"), settings.peer("SMTP")) catch _ {
+    fail error.other("SMTP has to be in the form HOST:PORT")
+  }
 
-  :relay(mail.relay_plain("SMTP") catch _ { with_tls })
+  tls = Env.get("SMTP_TLS")
+  if tls is some(value) and value != "required" {
+    fail error.other("SMTP_TLS has to be 'required', or not set")
+  }
+
+  if settings.has("SMTP_LOGIN") {
+    return :relay(with_tls.with_login_from_env("SMTP_LOGIN"), has_tls: true)
+  }
+
+  if tls is not none or peer?.port == tls_port { return :relay(with_tls, has_tls: true) }
+
+  // This fails for a relay on another machine.
+  plain = mail.relay_plain("SMTP") catch _ { return :relay(with_tls, has_tls: true) }
+  :relay(plain, has_tls: false)
 }
 
-fn send_to_relay(relay: mail.Relay, message: smtp.Mail) -> Mailer.send {
+fn send_to_relay(relay: mail.Relay, has_tls: Bool, message: smtp.Mail) -> Mailer.send {
   match mail.send(relay, message, mail.Options {}) {
     :accepted(_) => :sent
-    :rejected(receipt) | :retry(receipt) => :not_sent(describe(receipt))
-    :outcome_unknown(receipt) | :partly_accepted(receipt) => :unsure(describe(receipt))
+    :rejected(receipt) | :retry(receipt) => :not_sent(describe(receipt, has_tls))
+    :outcome_unknown(receipt) | :partly_accepted(receipt) => :unsure(describe(receipt, has_tls))
   }
 }
 
 // This leaves out the words of the relay's reply, since they may quote the message.
-fn describe(receipt: mail.Receipt) -> Text {
+fn describe(receipt: mail.Receipt, has_tls: Bool) -> Text {
   if receipt.connect_error is some(reason) { return "can't connect to the relay: {reason}" }
 
   // The relay answered that all was well, but its list of features lacked one.
@@ -91,5 +108,6 @@ fn describe(receipt: mail.Receipt) -> Text {
   }
 
   answer = if receipt.code == 0 { "no usable answer" } else { "code {receipt.code}" }
-  "the relay gave {answer} at the stage '{receipt.stage.name}'"
+  hint = if receipt.code == 530 and not has_tls { ", so it may need SMTP_TLS=required" } else { "" }
+  "the relay gave {answer} at the stage '{receipt.stage.name}'{hint}"
 }

@@ -1005,6 +1005,7 @@ table BadRelay | settings: [Str]                            | message: Str {
   unset        | []                                         | "set SMTP to a relay's HOST:PORT, or use --outbox"
   log          | ["SMTP=log"]                               | "SMTP=log would put passwords in the log"
   no_port      | ["SMTP=relay"]                             | "SMTP has to be in the form HOST:PORT"
+  bad_tls      | ["SMTP=localhost:25", "SMTP_TLS=Required"] | "SMTP_TLS has to be 'required', or not set"
   bad_login    | ["SMTP=relay:587", "SMTP_LOGIN=it:secret"] | "mail: SMTP_LOGIN has to be in the form user:password@HOST"
 }
 

@@ -63,6 +63,8 @@ def serve(listener, offers, demands_tls_at):
             heard.append(b"")
         else:
             code = {b"AUTH": b"235", b"DATA": b"354"}.get(line[:4], b"250")
+            if b"<stranger@" in line:
+                code = b"530"
             connection.sendall(code + b" ok\r\n")
 
     connection.close()
@@ -133,6 +135,10 @@ for settings, demand in itertools.product(choices, demands):
         assert code == 1 and "code 530" in error and "SMTP_TLS=required" in error, case
     else:
         assert code == 0 and b"Temporary password" in clear, case
+
+# Over TLS, a 530 has some other cause.
+code, error, _, _ = provision("stranger@example.com", features, {**required, **trust})
+assert code == 1 and "code 530" in error and "SMTP_TLS" not in error, error
 
 # TLS that's required is never done without.
 for offers, settings in [([], {**required, **trust}), (features, required)]:

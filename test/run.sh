@@ -49,6 +49,10 @@ expect_text out 'Plan: 3,201 steps'
 expect_exit 4 provision < /dev/null
 test "$(ls)" = "$(printf 'accounts\nerr\nout')"
 
+# A simulated machine takes an empty setting for none, so that's tried here.
+expect_exit 2 env SMTP=localhost:"$PORT" SMTP_TLS= "$PROGRAM" accounts --directory ldap --from it@example.com --yes
+expect_text err SMTP_TLS
+
 echo yes | expect_exit 0 provision
 test "$(grep -c '^Done: ' out)" = 3201
 
