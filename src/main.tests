@@ -726,6 +726,40 @@ test "--only is refused in a folder that has no directory, and creates nothing" 
   })
 }
 
+test "a full run still starts from an empty directory where --only was refused" with scenarios {
+  with_machine(() => {
+    heading = "There's no directory in that folder yet, so this starts from an empty one.\n"
+    write_file("accounts", "user ann ann@example.com Ann Lee\nsuspend ann\n")
+    expect run_command("{command} --yes --only ann") == missing_directory("ldap")
+    expect run_command("{command} --dry-run") == CommandResult {
+      stdout: heading + """
+        Plan: 1 step
+          1. create suspended user ann as Ann Lee <ann@example.com>
+        This was a dry run, so nothing was changed.
+
+        """,
+    }
+
+    write_file("accounts", three_joiners)
+    expect run_command("{command} --yes") == carried_out(
+      [
+        "create user ann as Ann Lee <ann@example.com>",
+        "create user bob as <bob@example.com>",
+        "create user cy as <cy@example.com>",
+        "create group ops",
+        "create role admin",
+        "add ann to ops",
+        "add bob to ops",
+        "grant admin on db to ops",
+        "mail ann a temporary password at ann@example.com",
+        "mail bob a temporary password at bob@example.com",
+        "mail cy a temporary password at cy@example.com",
+      ],
+      heading,
+    )
+  })
+}
+
 test "--only doesn't bring back a directory that goes away while it waits" with scenarios {
   wait = each(Wait.all)
   saved = each("", `{"create_group":"ops"}` + "\n")
