@@ -1,11 +1,7 @@
 # Notes
 
 ## Open questions
-- **What should `--only` do when it would give its user a role that my file doesn't?** Say the file
-  adds Ann to ops, or restores her while she's in it, and also drops one of ops's grants. The ticket
-  leaves that `revoke` for a later run, so Ann would gain the role, against rule 7. Rule 7 wins, and
-  such a run is refused. The other way to keep it is to run the `revoke` too, but that would take the
-  role from the rest of ops in a run that's meant for Ann alone.
+None.
 
 ## Rules that must always hold
 "Planning again" and "a rerun" mean on the same day, and with the same `--only`.
@@ -49,6 +45,7 @@
 - Someone who gets a deleted user's name inherits nothing, not even a suspension.
 - A plan that deletes an active user, or would break rule 7, is refused before `--from` or the mail
   settings are looked at.
+- `--only` runs no `revoke`, so it refuses a plan that would give its user a role that my file doesn't.
 - `--only` isn't refused over a role that my file gives its user through any group, or that they hold
   through a group that they stay in. It is over one that they'd lose by leaving a group, and get back
   by joining another.

@@ -159,8 +159,8 @@ waiting run that was given its file through a pipe can still undo a lockout that
   and the exit code isn't 0, even in a dry run. No other plan gets that refusal.
 - If a plan for one user would give them a role that they neither had before nor are meant to have,
   nothing is asked, no step runs and the exit code isn't 0, even in a dry run.
-- With `--only`, if the folder has no directory, nothing is printed on standard output or created, and
-  the exit code isn't 0. Nor is one created if it goes away while the run waits.
+- With `--only`, if the folder has no directory, none is created, nothing is printed on standard
+  output, and the exit code isn't 0. Nor is one created if it goes away while the run waits.
 - If `--only` has nothing to do, its one line says truly whether that user is active or suspended in
   the directory, as the run read it.
 - Before any step runs, and after the run has got its turn, it reads the file again and finds the text

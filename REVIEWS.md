@@ -1,4 +1,7 @@
 # Reviews
+Each review is as it was written. The three bugs below have since been fixed, and so have the mistyped
+`--directory`, the plan at the prompt that ignored an edit, and the unclear `Nothing to do for ann.`
+The owner wants no change for the other questions.
 
 ## 2027-01-07, of commit 4c8ea2a
 One bug was found.
