@@ -96,7 +96,7 @@ pub fn wait_for_turn(folder: Path, may_create: Bool) -> Turn? {
     io.make_private_folders(folder)
   }
 
-  lines = found else []
+  lines = take found else []
   fake = replay(lines)
   Turn { folder, lines, fake, lock }
 }
