@@ -634,15 +634,15 @@ test "one user is let in, and later one is locked out, while the rest waits" wit
 test "a lockout that's lost in a comment shows, and is then carried out" with scenarios {
   flags = each("--yes", "--dry-run")
   with_machine(() => {
-    listed = "user ann ann@example.com Ann Lee\n# end of list"
-    write_file("accounts", listed)
+    text = "user ann ann@example.com Ann Lee\n# end of list"
+    write_file("accounts", text)
     expect run_command("{command} --yes").exit_code == 0
 
-    write_file("accounts", "{listed}suspend ann\n")
+    write_file("accounts", "{text}suspend ann\n")
     expect run_command("{command} {flags} --only ann")
       == CommandResult { stdout: "Nothing to do for ann, who is active.\n" }
 
-    write_file("accounts", "{listed}\nsuspend ann\n")
+    write_file("accounts", "{text}\nsuspend ann\n")
     expect run_command("{command} --yes --only ann") == CommandResult {
       stdout: """
         Plan for ann: 1 step (0 left out)
@@ -654,7 +654,7 @@ test "a lockout that's lost in a comment shows, and is then carried out" with sc
     }
 
     joiner = "user bob bob@example.com\ngroup ops\nrole admin\nmember bob of ops\n"
-    write_file("accounts", "{listed}\nsuspend ann\n{joiner}grant admin on db to ops\n")
+    write_file("accounts", "{text}\nsuspend ann\n{joiner}grant admin on db to ops\n")
     expect run_command("{command} {flags} --only ann")
       == CommandResult { stdout: "Nothing to do for ann, who is suspended.\n" }
     expect run_command("{command} --yes --only bob") == CommandResult {
@@ -1271,4 +1271,113 @@ test "wherever output is lost, the error says how far the run got"
   }
 
   panic("the run should have stopped")
+}
+
+const two_teams = """
+  user ann ann@example.com Ann Lee
+  user bob bob@example.com
+  group ops
+  group staff
+  role admin
+  member ann of staff
+  member bob of ops
+  grant admin on group:ops to staff
+
+  """
+
+test "a plan is declined, fails at its welcomes, is finished, and is then undone" with scenarios {
+  with_machine(() => {
+    changes: [Str] = [
+      "create user ann as Ann Lee <ann@example.com>",
+      "create user bob as <bob@example.com>",
+      "create group ops",
+      "create group staff",
+      "create role admin",
+      "add ann to staff",
+      "add bob to ops",
+      "grant admin on db to ops",
+      "grant admin on group:ops to staff",
+    ]
+
+    welcomes: [Str] = [
+      "mail ann a temporary password at ann@example.com",
+      "mail bob a temporary password at bob@example.com",
+    ]
+
+    plan = "There's no directory in that folder yet, so this starts from an empty one.\n"
+      + "Plan: 11 steps\n{listed("  ", changes + welcomes)}"
+    question = "Type yes to carry out this plan.\n"
+    write_file("accounts", "grant admin on db to ops\n{two_teams}")
+    expect run_command(command, input: "y\n") == CommandResult {
+      exit_code: 4,
+      stdout: plan + question,
+      stderr: "provision: the plan wasn't confirmed, so nothing was changed\n",
+    }
+
+    write_file("blocked", "This is a file, not a folder.\n")
+    failed = run_command("{command} --outbox blocked --yes")
+    expect failed.exit_code == 1 and failed.stderr.starts_with("provision: step 10 failed: ")
+    expect failed.stdout
+      == "{plan}{listed("Done: ", changes)}Failed: 10. {welcomes[0]}\nNot run: 11. {welcomes[1]}\n"
+
+    expect run_command(command, input: "yes\n") == CommandResult {
+      stdout: "Plan: 2 steps\n{listed("  ", welcomes)}{question}{listed("Done: ", welcomes)}"
+        + "The directory now matches the file.\n",
+    }
+
+    expect names_in("outbox").size == 2
+    for user in ["ann", "bob"] { expect count_files_containing("User name: {user}") == 1 }
+
+    write_file("accounts", "{two_teams}member ann of ops\n")
+    limited = run_command("{command} --yes --only ann")
+    expect limited.exit_code == 2 and limited.stderr.contains("'revoke admin on db from ops'")
+    expect limited.stdout == "Plan for ann: 1 step (1 left out)\n  1. add ann to ops\n"
+
+    // The file is as an editor on Windows would save it.
+    write_file(
+      "accounts",
+      "\u{feff}user ann ann@example.com Ann Lee\r\nuser bob bob@example.com\r\n"
+        + "group staff\r\nrole admin\r\nmember ann of staff\r\n",
+    )
+    expect run_command("{command} --yes") == carried_out([
+      "revoke admin on db from ops",
+      "revoke admin on group:ops from staff",
+      "remove bob from ops",
+      "remove group ops",
+    ])
+  })
+}
+
+// A numbered line for each step, which starts with `label`.
+fn listed(label: Str, steps: [Str]) -> Text {
+  List.filled_by(steps.size, index => "{label}{index + 1}. {steps[index]}\n").join("")
+}
+
+test "a journal's torn end is left out, but damage before its end is refused" with scenarios {
+  with_machine(() => {
+    dry_run = "accounts --directory ldap --dry-run"
+    ops = `{"create_group":"ops"}`
+    write_file("accounts", "group ops\ngroup dev\n")
+    write_file("ldap/journal.jsonl", [ops, `{"create_group":"de`].join("\n"))
+    expect run_command(dry_run) == CommandResult {
+      stdout: "Plan: 1 step\n  1. create group dev\nThis was a dry run, so nothing was changed.\n",
+    }
+
+    write_file("ldap/journal.jsonl", [ops, "nonsense", `{"create_group":"dev"}`, ""].join("\n"))
+    expect run_command(dry_run)
+      == refused("can't read the directory: line 2 of journal.jsonl is damaged")
+  })
+}
+
+test "a journal that's damaged while a run waits is refused as damaged" with scenarios {
+  arguments = each(command, "{command} --only ann")
+  with_machine(() => {
+    make_empty_directory()
+    write_file("accounts", just_ann)
+    waiting = start_waiting(:at_prompt, arguments)
+    write_file("ldap/journal.jsonl", "nonsense\n")
+    expect finish(waiting) == 2
+    expect waiting.stderr()
+      == "provision: can't open the directory: line 1 of journal.jsonl is damaged\n"
+  })
 }

@@ -53,3 +53,12 @@ os.symlink("accounts", "link")
 Path("edited").write_text("group a\ngroup c\n")
 assert provision("link", at_prompt=lambda: os.rename("edited", "accounts")) == changed
 assert provision("accounts", at_prompt=lambda: os.rename("pipe", "accounts")) == changed
+
+# The whole answer for a piped file is as for any other.
+staff = "user ann ann@example.com Ann Lee\nuser bob bob@example.com\ngroup staff\nrole admin\nmember ann of staff\n"
+expect_done("remove group a", input=staff.encode())
+result = subprocess.run(
+    command("/dev/stdin") + ["--yes"], capture_output=True, timeout=30, encoding="utf-8", input=staff + "member bob of staff\n"
+)
+report = "Plan: 1 step\n  1. add bob to staff\nDone: 1. add bob to staff\nThe directory now matches the file.\n"
+assert (result.returncode, result.stdout) == (0, report), result
