@@ -14,6 +14,7 @@ import ./plan_effects { empty_plan_has_its_user, model_of }
 import ./plan_rules { deletes_active, gives_no_unwanted_role }
 import ./planner { Scope, Step }
 import ./runner
+import ./stopping { Stop, cannot_start }
 
 // Makes a directory match FILE, which lists the wanted accounts. It prints a plan, and asks before
 // carrying it out.
@@ -41,12 +42,6 @@ Options is cli.Cli {
 // What the wanted accounts were made from. A file that's piped in can't be read again.
 data Source { text: Text, is_piped: Bool, day: Date }
 
-// Ends the command early, with a message for the administrator.
-data Stop { exit_code: FailureCode, message: Text }
-type FailureCode = u8 where it != 0
-
-fn cannot_start(message: Str) -> Stop { Stop { exit_code: 2, message } }
-
 // Only the mail-out step opens a password.
 claim never uses mail_out.unsealed except [mail_out.send_welcome]
 
@@ -66,7 +61,7 @@ fn main() -> u8 {
 
   options = cli.read<Options>("provision") catch e { return cli.report(e) }
   reconcile(options) catch stop {
-    return io.report(stop.exit_code, "provision: {system.unquoted_line(stop.message)}")
+    return io.report(stop.cause.exit_code, "provision: {system.unquoted_line(stop.message)}")
   }
 
   0
@@ -258,7 +253,10 @@ fn reconcile(options: Options) {
   sender = read_sender(options)
   mailer = choose_mailer(options)
   if not options.yes and not confirm() {
-    fail Stop { exit_code: 4, message: "the plan wasn't confirmed, so nothing was changed" }
+    fail Stop {
+      cause: :not_confirmed,
+      message: "the plan wasn't confirmed, so nothing was changed",
+    }
   }
 
   with Directory = open_unchanged(options, source, reading), Mailer = mailer {
@@ -358,7 +356,7 @@ fn refuse_active_deletions(steps: [Step], current: Snapshot) {
   first = users.first() else return
   count = users.size.with_noun("active user", "active users")
   fail Stop {
-    exit_code: 5,
+    cause: :deletes_active,
     message: "the plan would delete {count}, starting with {first}, so nothing was changed. "
       + "Suspend them first, or pass --delete-active.",
   }
@@ -529,15 +527,10 @@ fn carry_out(steps: [Step], scope: Scope, sender: smtp.Address) {
     report(:failed, stopped.index, steps[stopped.index])
     for index in stopped.index + 1..steps.size { report(:not_run, index, steps[index]) }
   } catch stop {
-    fail Stop { exit_code: 1, message: "{failure} The report {stop.message}" }
+    fail Stop { cause: :step_failed, message: "{failure} The report {stop.message}" }
   }
 
-  fail Stop { exit_code: 1, message: failure }
-}
-
-// Once output is lost, only the error can say how far the run got.
-fn Stop.after_step(self, number: Int) -> Stop {
-  Stop { ..self, message: "{@message}. The last step that ran was {number}." }
+  fail Stop { cause: :step_failed, message: failure }
 }
 
 fn report(status: Status, index: Int, step: Step) {
@@ -586,6 +579,6 @@ fn print(line: Str) {
   claim if succeeds { io.printed() == "{line}\n" }
 
   io.write_stdout("{line}\n") catch e {
-    fail Stop { exit_code: 3, message: "stopped, because output was lost: {e}" }
+    fail Stop { cause: :output_lost, message: "stopped, because output was lost: {e}" }
   }
 }

@@ -1259,12 +1259,13 @@ test "wherever output is lost, the error says how far the run got"
     ran = Directory.snapshot.accounts.groups.size
     expect stop.message.contains("output was lost")
     if Directory.apply.calls.size > ran {
-      expect stop.exit_code == 1
+      expect stop.cause.exit_code == 1
       expect stop.message.starts_with(
         "step {ran + 1} failed: the directory refused: it isn't there."
       )
     } else {
-      expect stop.exit_code == 3 and stop.message.ends_with("The last step that ran was {ran}.")
+      expect stop.cause.exit_code == 3
+        and stop.message.ends_with("The last step that ran was {ran}.")
     }
 
     return
