@@ -6,7 +6,11 @@ limits src/main.stet
   may edit $--directory, $--outbox
   may connect to $SMTP
 
-  // Only the mail-out step hands a message to the mail sender, and only main prints or logs.
+  // Only the mail-out step hands a message to the mail sender.
   only src/mail_out may use src/mail_out.Mailer.send
-  only src/main may use Stdout, Stderr, Log except LogLine
+
+  // Only main prints or logs, itself or through src/console.
+  only src/main, src/console may use Stdout
+  only src/main may use src/console.stet
+  only src/main may use Stderr, Log except LogLine
   only src/main, src/journal may use LogLine

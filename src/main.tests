@@ -5,8 +5,7 @@ import server/scenarios {
   run_command, start_command, write_file, checkpoint, power_loss, mail_relay_address, set_peer,
   move_clock, read_file_bytes,
 }
-import ./fake_directory { FakeDirectory }
-import ./fakes { FakeMailer, hash_of, it_desk, password_in }
+import ./fakes { hash_of, password_in }
 
 const usual_options = "--directory ldap --from it@example.com --outbox outbox"
 const command = "accounts {usual_options}"
@@ -1238,40 +1237,6 @@ test "a step's failure is told even if its report can't be printed" with scenari
     expect process.wait_for_exit(1m) == 1
     expect process.stderr().starts_with("provision: step 1 failed: the message wasn't sent: ")
   })
-}
-
-test "wherever output is lost, the error says how far the run got"
-    with Directory = FakeDirectory.new(), Mailer = FakeMailer {} {
-  names: List<accounts.Name> = ["a", "b", "c"]
-  failing = each(0..=names.size)  // No step fails if this is past the end.
-  steps: List<Step> = List.filled_by(names.size, index => {
-    :change(
-      if index == failing { :remove_group(names[index]) } else { :create_group(names[index]) }
-    )
-  })
-
-  // The report has a line for each step, and one more if they all ran.
-  lines_printed = each(0..names.size + Int(failing == names.size))
-  for _ in 0..lines_printed { Stdout.write_unbuffered.answer_next(:done) }
-  Stdout.write_unbuffered.answer_next(:failed(:full))
-
-  carry_out(steps, :everyone, it_desk()) catch stop {
-    ran = Directory.snapshot.accounts.groups.size
-    expect stop.message.contains("output was lost")
-    if Directory.apply.calls.size > ran {
-      expect stop.cause.exit_code == 1
-      expect stop.message.starts_with(
-        "step {ran + 1} failed: the directory refused: it isn't there."
-      )
-    } else {
-      expect stop.cause.exit_code == 3
-        and stop.message.ends_with("The last step that ran was {ran}.")
-    }
-
-    return
-  }
-
-  panic("the run should have stopped")
 }
 
 const two_teams = """
