@@ -14,6 +14,9 @@ import ./mail_out { Mailer }
 import ./plan_effects { empty_plan_has_its_user, model_of }
 import ./plan_rules { deletes_active, gives_no_unwanted_role }
 import ./planner { Scope, Step }
+import ./refusals {
+  choose_scope, is_scope_of, no_directory, refuse_active_deletions, refuse_unwanted_role,
+}
 import ./stopping { Stop, cannot_start }
 
 // Makes a directory match FILE, which lists the wanted accounts. It prints a plan, and asks before
@@ -94,10 +97,6 @@ spec fn roles_are_allowed() -> Bool {
   }
 }
 
-spec fn is_scope_of(options: Options, scope: Scope) -> Bool {
-  if scope is :only(user) { options.only == user } else { options.only is none }
-}
-
 // The last time that the run looked, the folder had a directory in it.
 spec fn has_found_directory() -> Bool { last journal.read_whole_lines(_) returned some(_) }
 
@@ -132,20 +131,20 @@ fn reconcile(options: Options) {
   // That refusal judges the plan that was printed.
   claim before refuse_unwanted_role(scope, held, wanted) {
     print_plan returned _
-      and is_scope_of(options, scope)
+      and is_scope_of(options.only, scope)
       and any planner.plan(current, planned_for) returned _ {
         identical(current.accounts, held) and identical(planned_for, wanted)
       }
   }
 
   // There's one plan, which is made from the file and the directory that the options name.
-  claim planner.plan.calls.size <= 1 and read_current.calls.size <= 1
+  claim planner.plan.calls.size <= 1 and read_directory.calls.size <= 1
   claim before planner.plan(current, wanted) {
     (any read_wanted(source) returned found {
       read_source(options.file.path()) returned source and identical(found, wanted)
     })
-      and any read_current(given) returned found {
-        identical(given, options) and identical(found.snapshot, current)
+      and any read_directory(folder) returned found {
+        folder == options.directory.path() and identical((found else Reading {}).snapshot, current)
       }
   }
 
@@ -162,7 +161,7 @@ fn reconcile(options: Options) {
   // It's limited once, to the known user whom --only names, and otherwise it's kept whole.
   claim planner.limit.calls.size <= 1
   claim before planner.limit(full_plan, scope, wanted) {
-    is_scope_of(options, scope) and any planner.plan(current, planned_for) returned steps {
+    is_scope_of(options.only, scope) and any planner.plan(current, planned_for) returned steps {
       steps == full_plan
         and identical(planned_for, wanted)
         and if scope is :only(user) { wanted.users.has(user) or current.accounts.users.has(user) }
@@ -183,7 +182,9 @@ fn reconcile(options: Options) {
         identical(given, options)
           and read_source returned source
           and identical(planned_from.snapshot, current)
-          and any read_current(_) returned found { identical(found, planned_from) }
+          and any read_directory(_) returned found {
+            identical(found else Reading {}, planned_from)
+          }
       }
     }
   }
@@ -215,17 +216,24 @@ fn reconcile(options: Options) {
   refuse_repeated_only()
   source = read_source(options.file.path(), options.today else time.date(Clock.now()))
   wanted = read_wanted(source)
-  reading = read_current(options)
+  folder = options.directory.path()
+  found = read_directory(folder)
+  if found is none {
+    if options.only is not none { fail no_directory(folder) }
+
+    // The folder's name may have been mistyped, and then everyone would be welcomed again.
+    print("There's no directory in that folder yet, so this starts from an empty one.")
+  }
+
+  reading = take found else Reading {}
   current = reading.snapshot
-  scope = choose_scope(options, current.accounts, wanted)
+  scope = choose_scope(options.only, current.accounts, wanted)
   full_plan = planner.plan(current, wanted)
   full_size = full_plan.size
   steps = planner.limit(full_plan, scope, wanted)
   if steps.is_empty() {
     if not options.dry_run {
-      journal.sync(options.directory.path()) catch e {
-        fail cannot_start("can't sync the directory: {e}")
-      }
+      journal.sync(folder) catch e { fail cannot_start("can't sync the directory: {e}") }
     }
 
     if scope is :only(user) {
@@ -297,72 +305,13 @@ fn read_wanted(source: Source) -> Accounts {
   }
 }
 
-fn read_current(options: Options) -> Reading {
-  claim before print(_) { options.only is none }
-  claim if succeeds { options.only is none or journal.read returned some(_) }
+// Returns none if the folder has no directory.
+fn read_directory(folder: Path) -> Reading? {
   claim if succeeds {
-    any journal.read(path) returned found {
-      path == options.directory.path()
-        and if found is some(reading) { identical(result, reading) } else { result == Reading {} }
-    }
+    any journal.read(path) returned found { path == folder and identical(result, found) }
   }
 
-  folder = options.directory.path()
-  found = journal.read(folder) catch e { fail cannot_start("can't read the directory: {e}") }
-  if found is some(reading) { return reading }
-  if options.only is not none { fail no_directory(folder) }
-
-  // The folder's name may have been mistyped, and then everyone would be welcomed again.
-  print("There's no directory in that folder yet, so this starts from an empty one.")
-  Reading {}
-}
-
-// The folder's name may have been mistyped, and a leaver would then seem to be locked out.
-fn no_directory(folder: Path) -> Stop {
-  cannot_start("there's no directory in \"{folder.display()}\", and only a full run creates one")
-}
-
-// A mistyped name would otherwise have nothing to do, and a leaver would seem to be locked out.
-fn choose_scope(options: Options, held: Accounts, wanted: Accounts) -> Scope {
-  claim if succeeds { is_scope_of(options, result) }
-  claim succeeds
-    == if options.only is some(name) {
-      Name.of(name) is some(user) and (wanted.users.has(user) or held.users.has(user))
-    }
-
-  name = options.only else return :everyone
-  if Name.of(name) is some(user) and (wanted.users.has(user) or held.users.has(user)) {
-    return :only(user)
-  }
-
-  fail cannot_start("there's no user '{name}' in the file or the directory")
-}
-
-// A file that was cut short would otherwise delete everyone who is missing from it.
-fn refuse_active_deletions(steps: [Step], current: Snapshot) {
-  claim succeeds == every user: Name { not deletes_active(steps, current, user) }
-
-  users = planner.active_deletions(steps, current)
-  first = users.first() else return
-  count = users.size.with_noun("active user", "active users")
-  fail Stop {
-    cause: :deletes_active,
-    message: "the plan would delete {count}, starting with {first}, so nothing was changed. "
-      + "Suspend them first, or pass --delete-active.",
-  }
-}
-
-// Revoking the grant here would take its role from the group's other members too.
-fn refuse_unwanted_role(scope: Scope, held: Accounts, wanted: Accounts) {
-  claim succeeds == gives_no_unwanted_role(scope, held, wanted)
-
-  :only(user) = scope else return
-  grant = planner.unwanted_gain(user, held, wanted) else return
-  fail cannot_start(
-    "the plan would give {user} a role that the file doesn't, since it leaves out "
-      + "'{Step.change(:revoke(grant)).describe()}', so nothing was changed. "
-      + "Run without --only, or keep that grant in the file for now."
-  )
+  journal.read(folder) catch e { fail cannot_start("can't read the directory: {e}") }
 }
 
 fn read_sender(options: Options) -> smtp.Address {
