@@ -4,16 +4,17 @@ import io
 import smtp
 import system
 import time { Date }
-import ./accounts { Accounts, Name }
-import ./accounts_file
+import ./accounts { Name }
 import ./console { carry_out, confirm, has_told_standing, print, print_nothing_to_do, print_plan }
 import ./delivery { Delivery }
-import ./directory { Directory, Snapshot }
+import ./directory { Directory }
+import ./inputs { read_directory, read_source, read_wanted }
 import ./journal { Reading }
 import ./mail_out { Mailer }
-import ./plan_effects { empty_plan_has_its_user, model_of }
+import ./plan_effects { empty_plan_has_its_user }
 import ./plan_rules { deletes_active, gives_no_unwanted_role }
-import ./planner { Scope, Step }
+import ./planner { Step }
+import ./recheck { open_unchanged }
 import ./refusals {
   choose_scope, is_scope_of, no_directory, refuse_active_deletions, refuse_unwanted_role,
 }
@@ -41,9 +42,6 @@ Options is cli.Cli {
   today as "--today DATE"
   only as "--only NAME"
 }
-
-// What the wanted accounts were made from. A file that's piped in can't be read again.
-data Source { text: Text, is_piped: Bool, day: Date }
 
 // Only the mail-out step opens a password.
 claim never uses mail_out.unsealed except [mail_out.send_welcome]
@@ -97,19 +95,16 @@ spec fn roles_are_allowed() -> Bool {
   }
 }
 
-// The last time that the run looked, the folder had a directory in it.
-spec fn has_found_directory() -> Bool { last journal.read_whole_lines(_) returned some(_) }
-
 fn reconcile(options: Options) {
   // Nothing is changed or mailed in a dry run, or before the plan has been confirmed.
-  claim before open_unchanged(_, _, _) { may_go_ahead(options) }
+  claim before open_unchanged(_, _, _, _) { may_go_ahead(options) }
   claim before carry_out(_, _, _) { may_go_ahead(options) }
   claim never uses files except [files.read, journal.read, journal.sync, open_unchanged, carry_out]
   claim never uses network except [carry_out]
 
   // With --only, nothing is printed or opened unless there's a directory.
   claim before print(_) { options.only is none or journal.read returned some(_) }
-  claim before open_unchanged(_, _, _) { options.only is none or journal.read returned some(_) }
+  claim before open_unchanged(_, _, _, _) { options.only is none or journal.read returned some(_) }
   claim if succeeds { options.only is none or journal.read returned some(_) }
 
   // If the plan may not delete an active user and does, nothing is asked, no step runs, and even a
@@ -150,13 +145,7 @@ fn reconcile(options: Options) {
 
   // It's for the day that the options name, or else for the date in UTC at the start.
   claim read_source.calls.size <= 1
-  claim before read_source(_, today) {
-    if options.today is some(day) {
-      today == day
-    } else {
-      Clock.now.calls.size == 1 and any Clock.now() returned now { today == time.date(now) }
-    }
-  }
+  claim before read_source(_, given_day) { given_day == options.today }
 
   // It's limited once, to the known user whom --only names, and otherwise it's kept whole.
   claim planner.limit.calls.size <= 1
@@ -178,8 +167,9 @@ fn reconcile(options: Options) {
   claim before carry_out(steps, _, _) { is_printed_plan(steps) and carry_out never called }
   claim before carry_out(_, _, _) {
     any planner.plan(current, _) returned _ {
-      any open_unchanged(given, source, planned_from) returned _ {
-        identical(given, options)
+      any open_unchanged(source, folder, planned_from, scope) returned _ {
+        folder == options.directory.path()
+          and is_scope_of(options.only, scope)
           and read_source returned source
           and identical(planned_from.snapshot, current)
           and any read_directory(_) returned found {
@@ -214,7 +204,7 @@ fn reconcile(options: Options) {
   }
 
   refuse_repeated_only()
-  source = read_source(options.file.path(), options.today else time.date(Clock.now()))
+  source = read_source(options.file.path(), options.today)
   wanted = read_wanted(source)
   folder = options.directory.path()
   found = read_directory(folder)
@@ -257,7 +247,7 @@ fn reconcile(options: Options) {
     }
   }
 
-  with Directory = open_unchanged(options, source, reading), Mailer = mailer {
+  with Directory = open_unchanged(source, folder, reading, scope), Mailer = mailer {
     carry_out(steps, scope, sender)
   }
 }
@@ -270,48 +260,6 @@ fn refuse_repeated_only() {
   if args[..options_end].count(arg => arg == "--only" or arg.starts_with("--only=")) > 1 {
     fail cannot_start("--only was given twice")
   }
-}
-
-fn read_source(file: Path, day: Date) -> Source {
-  claim if succeeds {
-    result.day == day
-      and is_pipe(file) returned result.is_piped
-      and io.read_text(file) returned result.text
-  }
-
-  Source { is_piped: is_pipe(file), text: io.read_text(file), day } catch e {
-    fail cannot_start("{e}")
-  }
-}
-
-// A terminal counts too, since what was typed can't be read again.
-fn is_pipe(file: Path) -> Bool {
-  claim if succeeds and result {
-    any io.stat(path) returned found { path == file and found is some(stat) and stat.kind != :file }
-  }
-
-  io.stat(file) is some(stat) and stat.kind is :pipe | :socket | :char_device
-}
-
-fn read_wanted(source: Source) -> Accounts {
-  claim if succeeds {
-    any accounts_file.parse(text, day) returned wanted {
-      text == source.text and day == source.day and identical(wanted, result)
-    }
-  }
-
-  accounts_file.parse(source.text, source.day) catch mistake {
-    fail cannot_start(mistake.describe())
-  }
-}
-
-// Returns none if the folder has no directory.
-fn read_directory(folder: Path) -> Reading? {
-  claim if succeeds {
-    any journal.read(path) returned found { path == folder and identical(result, found) }
-  }
-
-  journal.read(folder) catch e { fail cannot_start("can't read the directory: {e}") }
 }
 
 fn read_sender(options: Options) -> smtp.Address {
@@ -328,66 +276,3 @@ fn choose_mailer(options: Options) -> Delivery {
   if options.outbox is some(folder) { return :outbox(folder.path()) }
   delivery.relay_from_settings() catch e { fail cannot_start("{e}") }
 }
-
-// While a run waits, at the prompt or for other runs, its plan may be overtaken. Carrying it out
-// could then undo what was done meanwhile, such as a lockout.
-fn open_unchanged(options: Options, source: Source, planned_from: Reading) -> journal.Journal {
-  claim never uses files except [files.read, journal.wait_for_turn, journal.open]
-  claim before journal.wait_for_turn(folder, _) { folder == options.directory.path() }
-
-  // With --only, nothing is made unless the directory is still there once the wait is over.
-  claim before io.make_private_folders(_) { options.only is none or has_found_directory() }
-  claim before journal.open(_) { options.only is none or has_found_directory() }
-
-  // The file and the date are looked at once the wait is over, and before anything is written.
-  claim before journal.open(_) {
-    journal.wait_for_turn returned _ and after journal.wait_for_turn(_, _) returned _ {
-      (source.is_piped or io.read_text(options.file.path()) returned source.text)
-        and (options.today is not none
-          or any Clock.now() returned now { time.date(now) == source.day })
-    }
-  }
-
-  // The journal has just the lines that the plan was made from, so no step has run since.
-  claim before journal.open(turn) {
-    turn.lines == planned_from.lines
-      and any journal.wait_for_turn(_, _) returned some(waited_for) { identical(waited_for, turn) }
-  }
-
-  claim if succeeds {
-    journal.open returned _ and result.model().is_same(model_of(planned_from.snapshot))
-  }
-
-  folder = options.directory.path()
-  found = journal.wait_for_turn(folder, may_create: options.only is none) catch e {
-    fail cannot_open("{e}")
-  }
-
-  turn = take found else fail no_directory(folder)
-  if not source.is_piped { refuse_changed_file(options.file.path(), source.text) }
-  if options.today is none and time.date(Clock.now()) != source.day {
-    fail overtaken("the date in UTC")
-  }
-
-  if not turn.is_still(planned_from) { fail overtaken("the directory") }
-  journal.open(take turn) catch e { fail cannot_open("{e}") }
-}
-
-fn refuse_changed_file(file: Path, planned_from: Str) {
-  claim if succeeds {
-    any io.read_text(path, _) returned text { path == file and text == planned_from }
-  }
-
-  // Reading a pipe that has taken the file's place could hold up every other run for good.
-  is_same = (not is_pipe(file) and io.read_text(file) == planned_from) catch e {
-    fail cannot_start("the file can't be read any more ({e}), so run this again")
-  }
-
-  if not is_same { fail overtaken("the file") }
-}
-
-fn overtaken(what: Str) -> Stop {
-  cannot_start("{what} has changed since the plan was made, so run this again")
-}
-
-fn cannot_open(reason: Str) -> Stop { cannot_start("can't open the directory: {reason}") }

@@ -1,0 +1,74 @@
+// While a run waits, at the prompt or for other runs, its plan may be overtaken. Carrying it out
+// could then undo what was done meanwhile, such as a lockout.
+import io
+import time
+import ./inputs { Source, is_pipe }
+import ./journal { Journal, Reading }
+import ./plan_effects { model_of }
+import ./planner { Scope }
+import ./refusals { no_directory }
+import ./stopping { Stop, cannot_start }
+
+// The last time that the run looked, the folder had a directory in it.
+spec fn has_found_directory() -> Bool { last journal.read_whole_lines(_) returned some(_) }
+
+// Waits for the run's turn, and opens the directory if the file, the day and the directory are
+// still those that the plan was made from.
+pub fn open_unchanged(source: Source, folder: Path, reading: Reading, scope: Scope) -> Journal {
+  claim never uses files except [files.read, journal.wait_for_turn, journal.open]
+  claim before journal.wait_for_turn(path, _) { path == folder }
+
+  // With --only, nothing is made unless the directory is still there once the wait is over.
+  claim before io.make_private_folders(_) { scope is :everyone or has_found_directory() }
+  claim before journal.open(_) { scope is :everyone or has_found_directory() }
+
+  // The file and the date are looked at once the wait is over, and before anything is written.
+  claim before journal.open(_) {
+    journal.wait_for_turn returned _ and after journal.wait_for_turn(_, _) returned _ {
+      (source.is_piped or io.read_text(source.file) returned source.text)
+        and (source.is_day_given or any Clock.now() returned now { time.date(now) == source.day })
+    }
+  }
+
+  // The journal has just the lines that the plan was made from, so no step has run since.
+  claim before journal.open(turn) {
+    turn.lines == reading.lines
+      and any journal.wait_for_turn(_, _) returned some(waited_for) { identical(waited_for, turn) }
+  }
+
+  claim if succeeds {
+    journal.open returned _ and result.model().is_same(model_of(reading.snapshot))
+  }
+
+  found = journal.wait_for_turn(folder, may_create: scope is :everyone) catch e {
+    fail cannot_open("{e}")
+  }
+
+  turn = take found else fail no_directory(folder)
+  if not source.is_piped { refuse_changed_file(source) }
+  if not source.is_day_given and time.date(Clock.now()) != source.day {
+    fail overtaken("the date in UTC")
+  }
+
+  if not turn.is_still(reading) { fail overtaken("the directory") }
+  journal.open(take turn) catch e { fail cannot_open("{e}") }
+}
+
+fn refuse_changed_file(source: Source) {
+  claim if succeeds {
+    any io.read_text(path, _) returned text { path == source.file and text == source.text }
+  }
+
+  // Reading a pipe that has taken the file's place could hold up every other run for good.
+  is_same = (not is_pipe(source.file) and io.read_text(source.file) == source.text) catch e {
+    fail cannot_start("the file can't be read any more ({e}), so run this again")
+  }
+
+  if not is_same { fail overtaken("the file") }
+}
+
+fn overtaken(what: Str) -> Stop {
+  cannot_start("{what} has changed since the plan was made, so run this again")
+}
+
+fn cannot_open(reason: Str) -> Stop { cannot_start("can't open the directory: {reason}") }
