@@ -1,12 +1,11 @@
 // The `provision` command. README.md says how it's used.
 import cli
 import io
-import smtp
 import system
-import time { Date }
 import ./accounts { Name }
+import ./command_line { Options, choose_mailer, read_sender, refuse_repeated_only }
 import ./console { carry_out, confirm, has_told_standing, print, print_nothing_to_do, print_plan }
-import ./delivery { Delivery }
+import ./delivery
 import ./directory { Directory }
 import ./inputs { read_directory, read_source, read_wanted }
 import ./journal { Reading }
@@ -19,29 +18,6 @@ import ./refusals {
   choose_scope, is_scope_of, no_directory, refuse_active_deletions, refuse_unwanted_role,
 }
 import ./stopping { Stop, cannot_start }
-
-// Makes a directory match FILE, which lists the wanted accounts. It prints a plan, and asks before
-// carrying it out.
-data Options {
-  file: cli.File,
-  directory: cli.File,  // where the directory is kept
-  dry_run: Bool,        // only print the plan
-  yes: Bool,            // carry out the plan without asking
-  from: Text?,          // the sender of welcome messages, needed unless it's a dry run
-  outbox: cli.File?,    // write welcome messages to this folder, and not to the relay in $SMTP
-  today: Date?,         // plan for this day, written as YYYY-MM-DD, and not for today's date in UTC
-  delete_active: Bool,  // allow a plan that deletes users who aren't suspended
-  only: Text?,          // plan only this user's steps, and leave the others for a later run
-}
-
-Options is cli.Cli {
-  file as "FILE"
-  directory as "--directory FOLDER"
-  from as "--from ADDRESS"
-  outbox as "--outbox FOLDER"
-  today as "--today DATE"
-  only as "--only NAME"
-}
 
 // Only the mail-out step opens a password.
 claim never uses mail_out.unsealed except [mail_out.send_welcome]
@@ -183,7 +159,9 @@ fn reconcile(options: Options) {
   claim journal.open.calls.size <= 1
   claim before journal.Journal.apply(_, _) { open_unchanged returned _ }
   claim before delivery.Delivery.send(mailer, _) {
-    any choose_mailer(_) returned chosen { identical(chosen, mailer) }
+    any choose_mailer(outbox) returned chosen {
+      identical(outbox, options.outbox) and identical(chosen, mailer)
+    }
   }
 
   // Success means that the plan was carried out, unless it was empty or this is a dry run.
@@ -238,8 +216,8 @@ fn reconcile(options: Options) {
   refuse_unwanted_role(scope, current.accounts, wanted)
   if options.dry_run { return print("This was a dry run, so nothing was changed.") }
 
-  sender = read_sender(options)
-  mailer = choose_mailer(options)
+  sender = read_sender(options.from)
+  mailer = choose_mailer(options.outbox)
   if not options.yes and not confirm() {
     fail Stop {
       cause: :not_confirmed,
@@ -250,29 +228,4 @@ fn reconcile(options: Options) {
   with Directory = open_unchanged(source, folder, reading, scope), Mailer = mailer {
     carry_out(steps, scope, sender)
   }
-}
-
-// cli would keep the last name and drop the first unseen. It can only reject repeats of every
-// option, and its help would say that a List can be repeated.
-fn refuse_repeated_only() {
-  args = Env.args()
-  options_end = args.find_where(arg => arg == "--") else args.size
-  if args[..options_end].count(arg => arg == "--only" or arg.starts_with("--only=")) > 1 {
-    fail cannot_start("--only was given twice")
-  }
-}
-
-fn read_sender(options: Options) -> smtp.Address {
-  from = options.from else fail cannot_start("--from is needed, except in a dry run")
-  smtp.Address.parse_international(from) else fail cannot_start("--from isn't an email address")
-}
-
-fn choose_mailer(options: Options) -> Delivery {
-  // With --outbox, no real mail is sent.
-  claim if options.outbox is some(folder) {
-    succeeds and result is :outbox(chosen) and chosen == folder.path()
-  }
-
-  if options.outbox is some(folder) { return :outbox(folder.path()) }
-  delivery.relay_from_settings() catch e { fail cannot_start("{e}") }
 }

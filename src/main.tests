@@ -1,5 +1,6 @@
 // These tests run the real main on a simulated machine.
 import tasks
+import time
 import server/scenarios {
   CommandResult, HostProcess, becomes_true, count_files_containing, read_file, remove_file,
   run_command, start_command, write_file, checkpoint, power_loss, mail_relay_address, set_peer,
