@@ -3,61 +3,64 @@
 import io
 import time
 import ./inputs { Source, is_pipe }
-import ./journal { Journal, Reading }
+import ./journal { Journal }
 import ./plan_effects { model_of }
-import ./planner { Scope }
+import ./proposals { Proposal }
 import ./refusals { no_directory }
 import ./stopping { Stop, cannot_start }
 
 // The last time that the run looked, the folder had a directory in it.
 spec fn has_found_directory() -> Bool { last journal.read_whole_lines(_) returned some(_) }
 
+// The run has found the same text in the file, and the same date, if they could have changed.
+spec fn has_rechecked(source: Source) -> Bool {
+  (source.is_piped or io.read_text(source.file) returned source.text)
+    and (source.is_day_given or any Clock.now() returned now { time.date(now) == source.day })
+}
+
 // Waits for the run's turn, and opens the directory if the file, the day and the directory are
 // still those that the plan was made from.
-pub fn open_unchanged(source: Source, folder: Path, reading: Reading, scope: Scope) -> Journal {
+pub fn open_unchanged(proposal: Proposal) -> Journal {
   claim never uses files except [files.read, journal.wait_for_turn, journal.open]
-  claim before journal.wait_for_turn(path, _) { path == folder }
+  claim before journal.wait_for_turn(path, _) { path == proposal.folder }
 
   // With --only, nothing is made unless the directory is still there once the wait is over.
-  claim before io.make_private_folders(_) { scope is :everyone or has_found_directory() }
-  claim before journal.open(_) { scope is :everyone or has_found_directory() }
+  claim before io.make_private_folders(_) { proposal.scope is :everyone or has_found_directory() }
+  claim before journal.open(_) { proposal.scope is :everyone or has_found_directory() }
 
   // The file and the date are looked at once the wait is over, and before anything is written.
   claim before journal.open(_) {
-    journal.wait_for_turn returned _ and after journal.wait_for_turn(_, _) returned _ {
-      (source.is_piped or io.read_text(source.file) returned source.text)
-        and (source.is_day_given or any Clock.now() returned now { time.date(now) == source.day })
-    }
+    journal.wait_for_turn returned _
+      and after journal.wait_for_turn(_, _) returned _ { has_rechecked(proposal.source) }
   }
 
   // The journal has just the lines that the plan was made from, so no step has run since.
   claim before journal.open(turn) {
-    turn.lines == reading.lines
+    turn.lines == proposal.reading.lines
       and any journal.wait_for_turn(_, _) returned some(waited_for) { identical(waited_for, turn) }
   }
 
   claim if succeeds {
-    journal.open returned _ and result.model().is_same(model_of(reading.snapshot))
+    journal.open returned _ and result.model().is_same(model_of(proposal.reading.snapshot))
   }
 
-  found = journal.wait_for_turn(folder, may_create: scope is :everyone) catch e {
+  found = journal.wait_for_turn(proposal.folder, may_create: proposal.scope is :everyone) catch e {
     fail cannot_open("{e}")
   }
 
-  turn = take found else fail no_directory(folder)
-  if not source.is_piped { refuse_changed_file(source) }
-  if not source.is_day_given and time.date(Clock.now()) != source.day {
-    fail overtaken("the date in UTC")
-  }
-
-  if not turn.is_still(reading) { fail overtaken("the directory") }
+  turn = take found else fail no_directory(proposal.folder)
+  refuse_changed_file(proposal.source)
+  refuse_changed_day(proposal.source)
+  if not turn.is_still(proposal.reading) { fail overtaken("the directory") }
   journal.open(take turn) catch e { fail cannot_open("{e}") }
 }
 
 fn refuse_changed_file(source: Source) {
-  claim if succeeds {
+  claim if succeeds and not source.is_piped {
     any io.read_text(path, _) returned text { path == source.file and text == source.text }
   }
+
+  if source.is_piped { return }
 
   // Reading a pipe that has taken the file's place could hold up every other run for good.
   is_same = (not is_pipe(source.file) and io.read_text(source.file) == source.text) catch e {
@@ -65,6 +68,12 @@ fn refuse_changed_file(source: Source) {
   }
 
   if not is_same { fail overtaken("the file") }
+}
+
+fn refuse_changed_day(source: Source) {
+  if not source.is_day_given and time.date(Clock.now()) != source.day {
+    fail overtaken("the date in UTC")
+  }
 }
 
 fn overtaken(what: Str) -> Stop {
