@@ -7,7 +7,7 @@ import ./fake_directory { FakeDirectory }
 import ./journal_rules {
   after_changes, are_accepted, end_of_last_line, has_no_zeros, holds_journal, records,
 }
-import ./plan_effects { Model, equal_snapshots, model_of }
+import ./plan_effects { Model, model_of }
 
 // A longer line is synced a piece at a time, so a crash can only garble this many of the file's
 // last bytes. Nearly every line is shorter.
@@ -19,15 +19,44 @@ pub Damaged is Shown {
   fn text(self) -> LogLine { "line {@line_number} of journal.jsonl is damaged" }
 }
 
-// A directory as a run read it. Every step adds a line, so even steps that undo each other show in
-// `lines`. They leave out a torn end.
-pub data Reading { snapshot: Snapshot = Snapshot {}, lines: List<u8> = [] }
+// A directory as a run read it: the journal's lines, without a torn end, and what they make.
+pub type Reading { pub readonly lines: List<u8>, fake: FakeDirectory }
+  claim if @lines.is_empty() {
+    model_of(@fake.snapshot).is_same(Model.empty())
+  } else {
+    replay(@lines) returns replayed
+      and model_of(@fake.snapshot).is_same(model_of(replayed.snapshot))
+  }
 
 // A run has the directory to itself, but hasn't written to it. Other runs wait until it's dropped.
-pub type Turn { folder: Path, pub readonly lines: List<u8>, fake: FakeDirectory, lock: io.Lock }
+pub type Turn { folder: Path, pub readonly reading: Reading, lock: io.Lock }
 
 // The directory in a folder, open for changes. Other runs wait until it's dropped.
 pub type Journal { fake: FakeDirectory, file: io.Appender, lock: io.Lock }
+
+fn Reading.of(take lines: List<u8>) -> Reading {
+  fake = replay(lines)
+  Reading { lines, fake }
+}
+
+pub fn Reading.empty() -> Reading {
+  claim result.lines.is_empty() and result.model().is_same(Model.empty())
+
+  Reading { lines: [], fake: FakeDirectory.new() }
+}
+
+pub fn Reading.snapshot(self) -> read Snapshot { @fake.snapshot }
+
+pub spec fn Reading.model(self) -> Model { model_of(@fake.snapshot) }
+
+// Whether no step has been carried out since that reading. Comparing the lines is enough, because
+// they decide the directory. Comparing directories wouldn't be, because steps can undo each other.
+pub fn Reading.is_still(self, earlier: Reading) -> Bool {
+  claim result == (@lines == earlier.lines)
+  claim if result { @model().is_same(earlier.model()) }
+
+  @lines == earlier.lines
+}
 
 spec fn is_file_missing() -> Bool { io.read failed io.Error { reason: :missing, .. } }
 
@@ -43,7 +72,7 @@ pub fn read(folder: Path) -> Reading? {
         succeeds
           and result is some(found)
           and records(found.lines, changes)
-          and model_of(found.snapshot).is_same(after_changes(changes))
+          and found.model().is_same(after_changes(changes))
       }
     }
   }
@@ -58,8 +87,7 @@ pub fn read(folder: Path) -> Reading? {
   }
 
   _lock = io.lock("{folder}/", shared: true) catch io.Error { reason: :missing, .. } { return none }
-  lines = try read_whole_lines(folder)
-  Reading { snapshot: replay(lines).snapshot, lines }
+  Reading.of(try read_whole_lines(folder))
 }
 
 // Writes no file. If there's no directory, `may_create` makes its folder, and otherwise this
@@ -76,14 +104,14 @@ pub fn wait_for_turn(folder: Path, may_create: Bool) -> Turn? {
     every changes: List<Change> {
       if succeeds and holds_journal(contents, changes) {
         result is some(turn)
-          and records(turn.lines, changes)
-          and turn.model().is_same(after_changes(changes))
+          and records(turn.reading.lines, changes)
+          and turn.reading.model().is_same(after_changes(changes))
       }
     }
   }
 
   claim if succeeds and is_file_missing() and result is some(turn) {
-    turn.model().is_same(Model.empty())
+    turn.reading.model().is_same(Model.empty())
   }
 
   if may_create { io.make_private_folders(folder) }
@@ -96,21 +124,23 @@ pub fn wait_for_turn(folder: Path, may_create: Bool) -> Turn? {
     io.make_private_folders(folder)
   }
 
-  lines = take found else []
-  fake = replay(lines)
-  Turn { folder, lines, fake, lock }
+  Turn { folder, reading: Reading.of(take found else []), lock }
 }
 
 // Creates an empty directory if there's none.
 pub fn open(take turn: Turn) -> Journal {
-  claim before io.save_private(path, saved) { path == file_in(turn.folder) and saved == turn.lines }
+  claim before io.save_private(path, saved) {
+    path == file_in(turn.folder) and saved == turn.reading.lines
+  }
+
   claim before io.open_appender(path, _, _, _) {
     path == file_in(turn.folder) and io.save_private returned _
   }
 
-  claim if succeeds { result.model().is_same(turn.model()) }
+  claim if succeeds { result.model().is_same(turn.reading.model()) }
 
-  Turn { folder, lines, fake, lock } = take turn
+  Turn { folder, reading, lock } = take turn
+  Reading { lines, fake } = take reading
 
   // A fresh copy has no torn end, and is all on the disk even if an earlier run's sync failed.
   io.save_private(file_in(folder), lines)
@@ -126,20 +156,6 @@ pub fn sync(folder: Path) {
 }
 
 pub spec fn Journal.model(self) -> Model { model_of(@fake.snapshot) }
-
-pub spec fn Turn.model(self) -> Model { model_of(@fake.snapshot) }
-
-// Whether no step has been carried out since that reading.
-pub fn Turn.is_still(self, earlier: Reading) -> Bool {
-  claim if @lines == earlier.lines and identical(@fake.snapshot, earlier.snapshot) { result }
-  claim if result {
-    @lines == earlier.lines and @model().is_same(model_of(earlier.snapshot))
-  } by {
-    equal_snapshots(@fake.snapshot, earlier.snapshot)
-  }
-
-  @lines == earlier.lines and @fake.snapshot == earlier.snapshot
-}
 
 // After `unavailable`, memory may be ahead of the file, so open the journal again before going on.
 pub Journal is Directory {

@@ -90,7 +90,7 @@ fn reconcile(options: Options) {
 
   if proposal.steps.is_empty() { return finish_empty_plan(proposal, options.dry_run) }
 
-  current = proposal.reading.snapshot
+  current = proposal.reading.snapshot()
   print_plan(proposal.steps, proposal.scope, proposal.left_out)
   if not options.delete_active { refuse_active_deletions(proposal.steps, current) }
   refuse_unwanted_role(proposal.scope, current.accounts, proposal.wanted)
@@ -118,8 +118,8 @@ fn finish_empty_plan(proposal: Proposal, is_dry_run: Bool) {
   }
 
   if proposal.scope is :only(user) {
-    proof empty_plan_has_its_user(proposal.reading.snapshot, proposal.wanted, user)
+    proof empty_plan_has_its_user(proposal.reading.snapshot(), proposal.wanted, user)
   }
 
-  print_nothing_to_do(proposal.scope, proposal.reading.snapshot.accounts)
+  print_nothing_to_do(proposal.scope, proposal.reading.snapshot().accounts)
 }

@@ -73,25 +73,6 @@ pub spec fn Model.is_same(self, other: Model) -> Bool {
     })
 }
 
-pub proof fn equal_snapshots(a: Snapshot, b: Snapshot) {
-  require a == b
-  claim model_of(a).is_same(model_of(b))
-
-  prove every name: Name { a.accounts.users.get(name) == b.accounts.users.get(name) }
-  prove every name: Name {
-    a.accounts.suspended.has(name) == b.accounts.suspended.has(name)
-  }
-
-  prove every name: Name { a.accounts.groups.has(name) == b.accounts.groups.has(name) }
-  prove every name: Name { a.accounts.roles.has(name) == b.accounts.roles.has(name) }
-  prove every member: Member {
-    a.accounts.members.has(member) == b.accounts.members.has(member)
-  }
-
-  prove every grant: Grant { a.accounts.grants.has(grant) == b.accounts.grants.has(grant) }
-  prove every name: Name { a.awaiting_welcome.has(name) == b.awaiting_welcome.has(name) }
-}
-
 pub spec fn Model.after_step(self, step: Step) -> Model {
   match step {
     :change(:revoke(grant)) => Model { ..self, grants: @grants.without(grant) }

@@ -4,7 +4,6 @@ import io
 import time
 import ./inputs { Source, is_pipe }
 import ./journal { Journal }
-import ./plan_effects { model_of }
 import ./proposals { Proposal }
 import ./refusals { no_directory }
 import ./stopping { Stop, cannot_start }
@@ -36,12 +35,12 @@ pub fn open_unchanged(proposal: Proposal) -> Journal {
 
   // The journal has just the lines that the plan was made from, so no step has run since.
   claim before journal.open(turn) {
-    turn.lines == proposal.reading.lines
+    turn.reading.lines == proposal.reading.lines
       and any journal.wait_for_turn(_, _) returned some(waited_for) { identical(waited_for, turn) }
   }
 
   claim if succeeds {
-    journal.open returned _ and result.model().is_same(model_of(proposal.reading.snapshot))
+    journal.open returned _ and result.model().is_same(proposal.reading.model())
   }
 
   found = journal.wait_for_turn(proposal.folder, may_create: proposal.scope is :everyone) catch e {
@@ -51,7 +50,7 @@ pub fn open_unchanged(proposal: Proposal) -> Journal {
   turn = take found else fail no_directory(proposal.folder)
   refuse_changed_file(proposal.source)
   refuse_changed_day(proposal.source)
-  if not turn.is_still(proposal.reading) { fail overtaken("the directory") }
+  if not turn.reading.is_still(proposal.reading) { fail overtaken("the directory") }
   journal.open(take turn) catch e { fail cannot_open("{e}") }
 }
 
