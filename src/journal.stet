@@ -21,11 +21,11 @@ pub Damaged is Shown {
 
 // A directory as a run read it: the journal's lines, without a torn end, and what they make.
 pub type Reading { pub readonly lines: List<u8>, fake: FakeDirectory }
-  claim if @lines.is_empty() {
-    model_of(@fake.snapshot).is_same(Model.empty())
-  } else {
-    replay(@lines) returns replayed
-      and model_of(@fake.snapshot).is_same(model_of(replayed.snapshot))
+  // The lines decide the directory.
+  claim @lines.is_empty() or replay(@lines) returns _
+  claim if @lines.is_empty() { model_of(@fake.snapshot).is_same(Model.empty()) }
+  claim if replay(@lines) returns replayed {
+    model_of(@fake.snapshot).is_same(model_of(replayed.snapshot))
   }
 
 // A run has the directory to itself, but hasn't written to it. Other runs wait until it's dropped.
@@ -52,8 +52,10 @@ pub spec fn Reading.model(self) -> Model { model_of(@fake.snapshot) }
 // Whether no step has been carried out since that reading. Comparing the lines is enough, because
 // they decide the directory. Comparing directories wouldn't be, because steps can undo each other.
 pub fn Reading.is_still(self, earlier: Reading) -> Bool {
-  claim result == (@lines == earlier.lines)
-  claim if result { @model().is_same(earlier.model()) }
+  claim if @lines == earlier.lines and identical(@fake.snapshot, earlier.fake.snapshot) { result }
+  claim if result {
+    @lines == earlier.lines and @model().is_same(earlier.model())
+  }
 
   @lines == earlier.lines
 }
@@ -86,45 +88,67 @@ pub fn read(folder: Path) -> Reading? {
     }
   }
 
-  _lock = io.lock("{folder}/", shared: true) catch io.Error { reason: :missing, .. } { return none }
+  _lock = try lock_folder(folder, shared: true)
   Reading.of(try read_whole_lines(folder))
 }
 
-// Writes no file. If there's no directory, `may_create` makes its folder, and otherwise this
-// returns none.
-pub fn wait_for_turn(folder: Path, may_create: Bool) -> Turn? {
-  claim never uses files except [files.read, io.lock, io.make_private_folders]
-  claim before io.read(path, _) { path == file_in(folder) and io.lock returned _ }
-  claim if succeeds and result is some(turn) {
-    turn.folder == folder and (io.read returned _ or (may_create and is_file_missing()))
-  }
-
-  // The turn has every change.
-  claim every io.read(_, _) returned contents {
+// If the journal was read, the turn has every one of its changes.
+spec fn has_every_change(turn: Turn?) -> Bool {
+  every io.read(_, _) returned contents {
     every changes: List<Change> {
-      if succeeds and holds_journal(contents, changes) {
-        result is some(turn)
-          and records(turn.reading.lines, changes)
-          and turn.reading.model().is_same(after_changes(changes))
+      if holds_journal(contents, changes) {
+        turn is some(found)
+          and records(found.reading.lines, changes)
+          and found.reading.model().is_same(after_changes(changes))
       }
     }
   }
+}
 
-  claim if succeeds and is_file_missing() and result is some(turn) {
-    turn.reading.model().is_same(Model.empty())
+// Waits for a turn at a directory that's already there, and returns none if it isn't. It makes
+// nothing.
+pub fn wait_for_directory(folder: Path) -> Turn? {
+  claim never uses files except [files.read, io.lock, check_access]
+  claim before io.read(path, _) { path == file_in(folder) and io.lock returned _ }
+  claim if succeeds { has_every_change(result) }
+  claim if succeeds and result is some(turn) { turn.folder == folder and io.read returned _ }
+  claim if succeeds and is_file_missing() { result is none }
+
+  lock = try lock_folder(folder, shared: false)
+  lines = try read_whole_lines(folder)
+  check_access(folder)
+  Turn { folder, reading: Reading.of(lines), lock }
+}
+
+// Makes the folder if it's missing, and waits for a turn there. It writes no file. A missing
+// journal counts as an empty one, so this only returns none if the folder is removed meanwhile.
+pub fn make_folder_and_wait(folder: Path) -> Turn? {
+  claim never uses files except [files.read, io.lock, io.make_private_folders]
+  claim before io.read(path, _) { path == file_in(folder) and io.lock returned _ }
+  claim if succeeds { has_every_change(result) }
+  claim if succeeds and result is some(turn) {
+    turn.folder == folder
+      and (io.read returned _ or is_file_missing())
+      and if is_file_missing() { turn.reading.model().is_same(Model.empty()) }
   }
 
-  if may_create { io.make_private_folders(folder) }
-  lock = io.lock("{folder}/") catch io.Error { reason: :missing, .. } { return none }
-  found = read_whole_lines(folder)
-  if not may_create {
-    if found is none { return none }
+  io.make_private_folders(folder)
+  lock = try lock_folder(folder, shared: false)
+  Turn { folder, reading: Reading.of(read_whole_lines(folder) else []), lock }
+}
 
-    // The folder is there, so this only checks who else has access to it.
-    io.make_private_folders(folder)
-  }
+// The lock is on the folder, because `open` replaces the journal's file. Without the slash,
+// `io.lock` would make an empty file in a missing folder's place, even in a dry run.
+fn lock_folder(folder: Path, shared: Bool) -> io.Lock? {
+  io.lock("{folder}/", shared: shared) catch io.Error { reason: :missing, .. } { return none }
+}
 
-  Turn { folder, reading: Reading.of(take found else []), lock }
+// For a folder that's already there, this call makes nothing. It warns if other users have access,
+// and fails if one of them may have put the folder there.
+fn check_access(folder: Path) {
+  claim never uses files except [io.make_private_folders]
+
+  io.make_private_folders(folder)
 }
 
 // Creates an empty directory if there's none.

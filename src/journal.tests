@@ -10,7 +10,7 @@ fn with_groups(names: [accounts.Name]) -> Snapshot {
 }
 
 fn open_or_create(folder: Path) -> Journal {
-  open(wait_for_turn(folder, may_create: true) else panic("the folder was just made"))
+  open(make_folder_and_wait(folder) else panic("the folder was just made"))
 }
 
 fn apply_to(folder: Path, change: Change) -> Directory.apply {
@@ -22,8 +22,9 @@ fn write_journal(contents: [u8]) {
   io.save(file_in("ldap"), contents)
 }
 
-test "reading a directory that isn't there doesn't create it" {
+test "reading or waiting for a directory that isn't there doesn't create it" {
   expect read("ldap") is none
+  expect wait_for_directory("ldap") is none
   expect not io.exists("ldap")
 }
 

@@ -3,7 +3,8 @@
 import io
 import time
 import ./inputs { Source, is_pipe }
-import ./journal { Journal }
+import ./journal { Journal, Turn }
+import ./planner { Scope }
 import ./proposals { Proposal }
 import ./refusals { no_directory }
 import ./stopping { Stop, cannot_start }
@@ -20,8 +21,8 @@ spec fn has_rechecked(source: Source) -> Bool {
 // Waits for the run's turn, and opens the directory if the file, the day and the directory are
 // still those that the plan was made from.
 pub fn open_unchanged(proposal: Proposal) -> Journal {
-  claim never uses files except [files.read, journal.wait_for_turn, journal.open]
-  claim before journal.wait_for_turn(path, _) { path == proposal.folder }
+  claim never uses files except [files.read, wait_for_turn, journal.open]
+  claim before wait_for_turn(folder, _) { folder == proposal.folder }
 
   // With --only, nothing is made unless the directory is still there once the wait is over.
   claim before io.make_private_folders(_) { proposal.scope is :everyone or has_found_directory() }
@@ -29,29 +30,45 @@ pub fn open_unchanged(proposal: Proposal) -> Journal {
 
   // The file and the date are looked at once the wait is over, and before anything is written.
   claim before journal.open(_) {
-    journal.wait_for_turn returned _
-      and after journal.wait_for_turn(_, _) returned _ { has_rechecked(proposal.source) }
+    wait_for_turn returned _
+      and after wait_for_turn(_, _) returned _ { has_rechecked(proposal.source) }
   }
 
   // The journal has just the lines that the plan was made from, so no step has run since.
   claim before journal.open(turn) {
     turn.reading.lines == proposal.reading.lines
-      and any journal.wait_for_turn(_, _) returned some(waited_for) { identical(waited_for, turn) }
+      and any wait_for_turn(_, _) returned waited_for { identical(waited_for, turn) }
   }
 
   claim if succeeds {
     journal.open returned _ and result.model().is_same(proposal.reading.model())
   }
 
-  found = journal.wait_for_turn(proposal.folder, may_create: proposal.scope is :everyone) catch e {
-    fail cannot_open("{e}")
-  }
-
-  turn = take found else fail no_directory(proposal.folder)
+  turn = wait_for_turn(proposal.folder, proposal.scope)
   refuse_changed_file(proposal.source)
   refuse_changed_day(proposal.source)
   if not turn.reading.is_still(proposal.reading) { fail overtaken("the directory") }
   journal.open(take turn) catch e { fail cannot_open("{e}") }
+}
+
+// Only a full run may create a directory.
+fn wait_for_turn(folder: Path, scope: Scope) -> Turn {
+  claim never uses files except [journal.make_folder_and_wait, journal.wait_for_directory]
+  claim before journal.make_folder_and_wait(path) { path == folder }
+  claim before journal.wait_for_directory(path) { path == folder }
+  claim if succeeds {
+    (any journal.make_folder_and_wait(_) returned some(turn) { identical(turn, result) })
+      or any journal.wait_for_directory(_) returned some(turn) { identical(turn, result) }
+  }
+
+  found = match scope {
+    :everyone => journal.make_folder_and_wait(folder)
+    :only(_) => journal.wait_for_directory(folder)
+  } catch e {
+    fail cannot_open("{e}")
+  }
+
+  take found else fail no_directory(folder)
 }
 
 fn refuse_changed_file(source: Source) {
