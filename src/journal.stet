@@ -19,45 +19,20 @@ pub Damaged is Shown {
   fn text(self) -> LogLine { "line {@line_number} of journal.jsonl is damaged" }
 }
 
-// A directory as a run read it: the journal's lines, without a torn end, and what they make.
-pub type Reading { pub readonly lines: List<u8>, fake: FakeDirectory }
-  // The lines decide the directory.
-  claim @lines.is_empty() or replay(@lines) returns _
-  claim if @lines.is_empty() { model_of(@fake.snapshot).is_same(Model.empty()) }
-  claim if replay(@lines) returns replayed {
-    model_of(@fake.snapshot).is_same(model_of(replayed.snapshot))
-  }
+// A directory as a run read it, and the journal's lines that decide it. They leave out a torn end.
+pub type Reading { pub readonly snapshot: Snapshot, pub readonly lines: List<u8> }
+  claim if replay(@lines) returns fake { model_of(@snapshot).is_same(model_of(fake.snapshot)) }
 
 // A run has the directory to itself, but hasn't written to it. Other runs wait until it's dropped.
-pub type Turn { folder: Path, pub readonly reading: Reading, lock: io.Lock }
+pub type Turn { folder: Path, pub readonly lines: List<u8>, lock: io.Lock }
 
 // The directory in a folder, open for changes. Other runs wait until it's dropped.
 pub type Journal { fake: FakeDirectory, file: io.Appender, lock: io.Lock }
 
-fn Reading.of(take lines: List<u8>) -> Reading {
-  fake = replay(lines)
-  Reading { lines, fake }
-}
-
 pub fn Reading.empty() -> Reading {
-  claim result.lines.is_empty() and result.model().is_same(Model.empty())
+  claim result.snapshot == Snapshot {} and result.lines.is_empty()
 
-  Reading { lines: [], fake: FakeDirectory.new() }
-}
-
-pub fn Reading.snapshot(self) -> read Snapshot { @fake.snapshot }
-
-pub spec fn Reading.model(self) -> Model { model_of(@fake.snapshot) }
-
-// Whether no step has been carried out since that reading. Comparing the lines is enough, because
-// they decide the directory. Comparing directories wouldn't be, because steps can undo each other.
-pub fn Reading.is_still(self, earlier: Reading) -> Bool {
-  claim if @lines == earlier.lines and identical(@fake.snapshot, earlier.fake.snapshot) { result }
-  claim if result {
-    @lines == earlier.lines and @model().is_same(earlier.model())
-  }
-
-  @lines == earlier.lines
+  Reading { snapshot: Snapshot {}, lines: [] }
 }
 
 spec fn is_file_missing() -> Bool { io.read failed io.Error { reason: :missing, .. } }
@@ -74,7 +49,7 @@ pub fn read(folder: Path) -> Reading? {
         succeeds
           and result is some(found)
           and records(found.lines, changes)
-          and found.model().is_same(after_changes(changes))
+          and model_of(found.snapshot).is_same(after_changes(changes))
       }
     }
   }
@@ -89,18 +64,15 @@ pub fn read(folder: Path) -> Reading? {
   }
 
   _lock = try lock_folder(folder, shared: true)
-  Reading.of(try read_whole_lines(folder))
+  lines = try read_whole_lines(folder)
+  Reading { snapshot: replay(lines).snapshot, lines }
 }
 
 // If the journal was read, the turn has every one of its changes.
 spec fn has_every_change(turn: Turn?) -> Bool {
   every io.read(_, _) returned contents {
     every changes: List<Change> {
-      if holds_journal(contents, changes) {
-        turn is some(found)
-          and records(found.reading.lines, changes)
-          and found.reading.model().is_same(after_changes(changes))
-      }
+      if holds_journal(contents, changes) { turn is some(found) and records(found.lines, changes) }
     }
   }
 }
@@ -117,7 +89,7 @@ pub fn wait_for_directory(folder: Path) -> Turn? {
   lock = try lock_folder(folder, shared: false)
   lines = try read_whole_lines(folder)
   check_access(folder)
-  Turn { folder, reading: Reading.of(lines), lock }
+  Turn { folder, lines, lock }
 }
 
 // Makes the folder if it's missing, and waits for a turn there. It writes no file. A missing
@@ -129,12 +101,12 @@ pub fn make_folder_and_wait(folder: Path) -> Turn? {
   claim if succeeds and result is some(turn) {
     turn.folder == folder
       and (io.read returned _ or is_file_missing())
-      and if is_file_missing() { turn.reading.model().is_same(Model.empty()) }
+      and if is_file_missing() { turn.lines.is_empty() }
   }
 
   io.make_private_folders(folder)
   lock = try lock_folder(folder, shared: false)
-  Turn { folder, reading: Reading.of(read_whole_lines(folder) else []), lock }
+  Turn { folder, lines: read_whole_lines(folder) else [], lock }
 }
 
 // The lock is on the folder, because `open` replaces the journal's file. Without the slash,
@@ -151,20 +123,41 @@ fn check_access(folder: Path) {
   io.make_private_folders(folder)
 }
 
+// Whether no step has been carried out since that reading. Comparing the lines is enough, because
+// they decide the directory. Comparing directories wouldn't be, because steps can undo each other.
+// It fails if the lines have changed because they're damaged.
+pub fn Turn.is_still(self, earlier: Reading) -> Bool {
+  claim if @lines == earlier.lines { succeeds and result }
+  claim if succeeds and result { @lines == earlier.lines }
+
+  if @lines == earlier.lines { return true }
+  _ = replay(@lines)
+  false
+}
+
 // Creates an empty directory if there's none.
 pub fn open(take turn: Turn) -> Journal {
-  claim before io.save_private(path, saved) {
-    path == file_in(turn.folder) and saved == turn.reading.lines
-  }
-
+  claim before io.save_private(path, saved) { path == file_in(turn.folder) and saved == turn.lines }
   claim before io.open_appender(path, _, _, _) {
     path == file_in(turn.folder) and io.save_private returned _
   }
 
-  claim if succeeds { result.model().is_same(turn.reading.model()) }
+  // The directory is the one that the turn's lines make.
+  claim if succeeds and turn.lines.is_empty() { result.model().is_same(Model.empty()) }
+  claim every changes: List<Change> {
+    if succeeds and records(turn.lines, changes) and are_accepted(changes) {
+      result.model().is_same(after_changes(changes))
+    }
+  }
 
-  Turn { folder, reading, lock } = take turn
-  Reading { lines, fake } = take reading
+  claim every earlier: Reading {
+    if succeeds and turn.lines == earlier.lines {
+      result.model().is_same(model_of(earlier.snapshot))
+    }
+  }
+
+  Turn { folder, lines, lock } = take turn
+  fake = replay(lines)
 
   // A fresh copy has no torn end, and is all on the disk even if an earlier run's sync failed.
   io.save_private(file_in(folder), lines)

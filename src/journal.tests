@@ -32,7 +32,7 @@ test "a change is kept, and a refused one isn't" {
   expect apply_to("ldap", :create_group("ops")) == :done
   expect apply_to("ldap", :create_group("ops")) == :refused(:already_there)
   expect io.read_text(file_in("ldap")) == ops_line
-  expect read("ldap")?.snapshot() == with_groups(["ops"])
+  expect read("ldap")?.snapshot == with_groups(["ops"])
 }
 
 test "any name and resource read back as they were saved" (full_name: Text, resource: Text) {
@@ -46,7 +46,7 @@ test "any name and resource read back as they were saved" (full_name: Text, reso
   ]
   for change in changes { expect apply_to("ldap", change) == :done }
 
-  saved = read("ldap")?.snapshot() else panic("it was just made")
+  saved = read("ldap")?.snapshot else panic("it was just made")
   expect saved.accounts.users["zoe"] == contact and saved.accounts.grants == Set.of([grant])
 }
 
@@ -59,17 +59,17 @@ test "a suspension is kept until the user is restored" {
   ]
   for change in changes {
     expect apply_to("ldap", change) == :done
-    saved = read("ldap")?.snapshot() else panic("it was just made")
+    saved = read("ldap")?.snapshot else panic("it was just made")
     expect saved.accounts.suspended.has("ann") == (change is not :restore_user(_))
   }
 }
 
 test "a line that a crash tore is left out" {
   write_journal(ops_line + each("\{\"create_gr", "\u{0}\u{0}\u{0}p\":\"qa\"}\n"))
-  expect read("ldap")?.snapshot() == with_groups(["ops"])
+  expect read("ldap")?.snapshot == with_groups(["ops"])
 
   expect apply_to("ldap", :create_group("dev")) == :done
-  expect read("ldap")?.snapshot() == with_groups(["ops", "dev"])
+  expect read("ldap")?.snapshot == with_groups(["ops", "dev"])
 }
 
 test "a damaged journal is refused, and left as it is" {
@@ -110,7 +110,7 @@ table Filler      | byte: u8 {
 test "damage before the last 256 bytes is refused, wherever it ends" (from: u16, length: u16) {
   var contents = concat([sample.join("\n"), "\n"])
   write_journal(contents)
-  expect read("ldap")?.snapshot() == Snapshot {}
+  expect read("ldap")?.snapshot == Snapshot {}
 
   start = Int(from) % (contents.size - 256)
   end = each(start + 1 + Int(length) % (contents.size - start), contents.size - 1, contents.size)
@@ -128,7 +128,7 @@ test "carriage returns that cover a line aren't taken for padding" {
   expect read("ldap") fails Damaged { line_number: 1 }
 
   write_journal(ops_line.replace("\n", "\r\n"))
-  expect read("ldap")?.snapshot() == with_groups(["ops"])
+  expect read("ldap")?.snapshot == with_groups(["ops"])
 }
 
 test "a power cut while a line of any length is added loses at most that line" {
@@ -140,7 +140,7 @@ test "a power cut while a line of any length is added loses at most that line" {
   }
 
   Disk.restart(each(0..10))
-  saved = read("ldap")?.snapshot() else panic("it was synced")
+  saved = read("ldap")?.snapshot else panic("it was synced")
   expect saved.accounts.groups == Set.of(["ops"])
   expect saved.accounts.users.get("ann") == contact or Directory.apply never returned :done
 }

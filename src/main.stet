@@ -73,7 +73,8 @@ fn reconcile(options: Options) {
   // Changes go only to the journal that was opened, and mail to the sender that was chosen.
   claim never uses files except [files.read, journal.read, journal.sync, open_unchanged, carry_out]
   claim never uses network except [carry_out]
-  claim journal.open.calls.size <= 1
+  claim never uses journal.open except [open_unchanged]
+  claim open_unchanged.calls.size <= 1
   claim before journal.Journal.apply(_, _) { open_unchanged returned _ }
   claim before delivery.Delivery.send(mailer, _) { is_chosen_mailer(options, mailer) }
 
@@ -90,7 +91,7 @@ fn reconcile(options: Options) {
 
   if proposal.steps.is_empty() { return finish_empty_plan(proposal, options.dry_run) }
 
-  current = proposal.reading.snapshot()
+  current = proposal.reading.snapshot
   print_plan(proposal.steps, proposal.scope, proposal.left_out)
   if not options.delete_active { refuse_active_deletions(proposal.steps, current) }
   refuse_unwanted_role(proposal.scope, current.accounts, proposal.wanted)
@@ -118,8 +119,8 @@ fn finish_empty_plan(proposal: Proposal, is_dry_run: Bool) {
   }
 
   if proposal.scope is :only(user) {
-    proof empty_plan_has_its_user(proposal.reading.snapshot(), proposal.wanted, user)
+    proof empty_plan_has_its_user(proposal.reading.snapshot, proposal.wanted, user)
   }
 
-  print_nothing_to_do(proposal.scope, proposal.reading.snapshot().accounts)
+  print_nothing_to_do(proposal.scope, proposal.reading.snapshot.accounts)
 }

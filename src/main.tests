@@ -1338,11 +1338,13 @@ test "a journal's torn end is left out, but damage before its end is refused" wi
 
 test "a journal that's damaged while a run waits is refused as damaged" with scenarios {
   arguments = each(command, "{command} --only ann")
+  is_file_edited = each(false, true)
   with_machine(() => {
     make_empty_directory()
     write_file("accounts", just_ann)
     waiting = start_waiting(:at_prompt, arguments)
     write_file("ldap/journal.jsonl", "nonsense\n")
+    if is_file_edited { write_file("accounts", "") }
     expect finish(waiting) == 2
     expect waiting.stderr()
       == "provision: can't open the directory: line 1 of journal.jsonl is damaged\n"

@@ -17,10 +17,10 @@ pub type Proposal {
   pub readonly steps: List<Step>,
   pub readonly left_out: Int,  // How many of the full plan's steps are outside the scope.
 }
-  claim plan(@reading.snapshot(), @wanted) returns _
-  claim @steps == limit(plan(@reading.snapshot(), @wanted), @scope, @wanted)
+  claim plan(@reading.snapshot, @wanted) returns _
+  claim @steps == limit(plan(@reading.snapshot, @wanted), @scope, @wanted)
   claim if @scope is :only(user) {
-    @wanted.users.has(user) or @reading.snapshot().accounts.users.has(user)
+    @wanted.users.has(user) or @reading.snapshot.accounts.users.has(user)
   }
 
 pub fn propose(options: Options) -> Proposal {
@@ -52,8 +52,8 @@ pub fn propose(options: Options) -> Proposal {
   if not has_directory and options.only is not none { fail no_directory(folder) }
   reading = take found else Reading.empty()
 
-  scope = choose_scope(options.only, reading.snapshot().accounts, wanted)
-  full_plan = plan(reading.snapshot(), wanted)
+  scope = choose_scope(options.only, reading.snapshot.accounts, wanted)
+  full_plan = plan(reading.snapshot, wanted)
   full_size = full_plan.size
   steps = limit(full_plan, scope, wanted)
   left_out = full_size - steps.size

@@ -4,6 +4,7 @@ import io
 import time
 import ./inputs { Source, is_pipe }
 import ./journal { Journal, Turn }
+import ./plan_effects { model_of }
 import ./planner { Scope }
 import ./proposals { Proposal }
 import ./refusals { no_directory }
@@ -23,6 +24,7 @@ spec fn has_rechecked(source: Source) -> Bool {
 pub fn open_unchanged(proposal: Proposal) -> Journal {
   claim never uses files except [files.read, wait_for_turn, journal.open]
   claim before wait_for_turn(folder, _) { folder == proposal.folder }
+  claim journal.open.calls.size <= 1
 
   // With --only, nothing is made unless the directory is still there once the wait is over.
   claim before io.make_private_folders(_) { proposal.scope is :everyone or has_found_directory() }
@@ -36,18 +38,21 @@ pub fn open_unchanged(proposal: Proposal) -> Journal {
 
   // The journal has just the lines that the plan was made from, so no step has run since.
   claim before journal.open(turn) {
-    turn.reading.lines == proposal.reading.lines
+    turn.lines == proposal.reading.lines
       and any wait_for_turn(_, _) returned waited_for { identical(waited_for, turn) }
   }
 
   claim if succeeds {
-    journal.open returned _ and result.model().is_same(proposal.reading.model())
+    journal.open returned _ and result.model().is_same(model_of(proposal.reading.snapshot))
   }
 
   turn = wait_for_turn(proposal.folder, proposal.scope)
+  is_directory_same = turn.is_still(proposal.reading) catch e { fail cannot_open("{e}") }
+
+  // A damaged directory is reported first, but a changed one last.
   refuse_changed_file(proposal.source)
   refuse_changed_day(proposal.source)
-  if not turn.reading.is_still(proposal.reading) { fail overtaken("the directory") }
+  if not is_directory_same { fail overtaken("the directory") }
   journal.open(take turn) catch e { fail cannot_open("{e}") }
 }
 

@@ -32,7 +32,7 @@ pub spec fn is_printed_plan(steps: [Step]) -> Bool {
 pub spec fn is_planned_from(scope: Scope, held: Accounts, wanted: Accounts) -> Bool {
   any propose(_) returned proposal {
     scope == proposal.scope
-      and identical(held, proposal.reading.snapshot().accounts)
+      and identical(held, proposal.reading.snapshot.accounts)
       and identical(wanted, proposal.wanted)
   }
 }
@@ -41,7 +41,7 @@ pub spec fn is_planned_from(scope: Scope, held: Accounts, wanted: Accounts) -> B
 pub spec fn deletions_are_allowed(options: Options) -> Bool {
   options.delete_active or any propose(_) returned proposal {
     every user: Name {
-      not deletes_active(proposal.steps, proposal.reading.snapshot(), user)
+      not deletes_active(proposal.steps, proposal.reading.snapshot, user)
     }
   }
 }
@@ -49,7 +49,7 @@ pub spec fn deletions_are_allowed(options: Options) -> Bool {
 // The plan isn't one that gives its user a role through a grant that's left to be revoked later.
 pub spec fn roles_are_allowed() -> Bool {
   any propose(_) returned proposal {
-    gives_no_unwanted_role(proposal.scope, proposal.reading.snapshot().accounts, proposal.wanted)
+    gives_no_unwanted_role(proposal.scope, proposal.reading.snapshot.accounts, proposal.wanted)
   }
 }
 
@@ -69,7 +69,7 @@ pub spec fn has_done_its_job(options: Options) -> Bool {
   any propose(_) returned proposal {
     if proposal.steps.is_empty() {
       if proposal.scope is :only(user) {
-        has_told_standing(user, proposal.reading.snapshot().accounts)
+        has_told_standing(user, proposal.reading.snapshot.accounts)
       }
     } else if options.dry_run {
       print_plan(proposal.steps) returned _
