@@ -2,26 +2,31 @@
 import tasks
 import time
 import server/scenarios {
-  CommandResult, HostProcess, becomes_true, count_files_containing, read_file, remove_file,
-  run_command, start_command, write_file, checkpoint, power_loss, mail_relay_address, set_peer,
-  move_clock, read_file_bytes,
+  CommandResult, count_files_containing, read_file, remove_file, run_command, start_command,
+  write_file, checkpoint, power_loss, mail_relay_address, set_peer, move_clock, read_file_bytes,
 }
 import ./fakes { hash_of, password_in }
+import ./scenes/helpers {
+  Wait, ann_in_ops, carried_out, command, deletion_refused, finish, just_ann, listed,
+  make_empty_directory, missing_directory, names_in, nothing_to_do, question, refused,
+  relay_command, start_waiting, starts_empty, steps_in, three_joiners, usual_options,
+}
 
-const usual_options = "--directory ldap --from it@example.com --outbox outbox"
-const command = "accounts {usual_options}"
-const ann_in_ops = "user ann ann@example.com Ann Lee\ngroup ops\nmember ann of ops\n"
-const nothing_to_do = "Nothing to do: the directory matches the file.\n"
+fn with_machine(scene: fn()) { scenarios.run(main, autostart: false, scene) }
+
+fn with_relay(scene: fn()) {
+  settings: [Str] = ["SMTP={mail_relay_address("smtp")}"]
+  scenarios.run(main, autostart: false, settings: settings, scene)
+}
+
 const file_changed = "provision: the file has changed since the plan was made, so run this again\n"
 
 const file_lost =
   "provision: the file can't be read any more (\"accounts\": no such file or folder), "
     + "so run this again\n"
 
-fn with_machine(scene: fn()) { scenarios.run(main, autostart: false, scene) }
-
-fn refused(message: Str) -> CommandResult {
-  CommandResult { exit_code: 2, stderr: "provision: {message}\n" }
+fn unknown_user(name: Str) -> CommandResult {
+  refused("there's no user '{name}' in the file or the directory")
 }
 
 test "a file that's missing or has a mistake is refused" with scenarios {
@@ -108,10 +113,8 @@ test "what the directory holds can't erase or forge a line of the plan" with sce
     ]
 
     write_file("ldap/journal.jsonl", saved.join("\n") + "\n")
-    step = "1. revoke admin on db\u{fffd}[2K\u{fffd}\u{fffd}\u{fffd} from ops"
-    expect run_command("{command} --yes") == CommandResult {
-      stdout: "Plan: 1 step\n  {step}\nDone: {step}\nThe directory now matches the file.\n",
-    }
+    expect run_command("{command} --yes")
+      == carried_out(["revoke admin on db\u{fffd}[2K\u{fffd}\u{fffd}\u{fffd} from ops"])
   })
 }
 
@@ -179,17 +182,10 @@ test "a failure reports every step, and the rerun picks up there" with scenarios
     expect failed.stderr.starts_with("provision: step 3 failed: the message wasn't sent: ")
 
     remove_file("outbox")
-    expect run_command("{command} --yes") == CommandResult {
-      stdout: """
-        Plan: 2 steps
-          1. mail ann a temporary password at ann@example.com
-          2. mail bob a temporary password at bob@example.com
-        Done: 1. mail ann a temporary password at ann@example.com
-        Done: 2. mail bob a temporary password at bob@example.com
-        The directory now matches the file.
-
-        """,
-    }
+    expect run_command("{command} --yes") == carried_out([
+      "mail ann a temporary password at ann@example.com",
+      "mail bob a temporary password at bob@example.com",
+    ])
 
     expect count_files_containing("Temporary password") == 2
   })
@@ -198,12 +194,10 @@ test "a failure reports every step, and the rerun picks up there" with scenarios
 test "a plan that has gone stale at the prompt isn't carried out" with scenarios {
   with_machine(() => {
     write_file("accounts", ann_in_ops)
-    waiting = start_command(command)
-    expect becomes_true(1s, () => waiting.stdout().contains("Type yes"))
+    waiting = start_waiting(:at_prompt, command)
     expect run_command("{command} --yes").exit_code == 0
 
-    waiting.type_text("yes\n")
-    expect waiting.wait_for_exit(1m) == 2
+    expect finish(waiting) == 2
     expect waiting.stderr().contains("the directory has changed since the plan was made")
     expect count_files_containing("Temporary password") == 1
   })
@@ -213,13 +207,11 @@ test "a file that's edited or removed at the prompt stops the plan" with scenari
   is_removed = each(false, true)
   with_machine(() => {
     write_file("accounts", ann_in_ops)
-    waiting = start_command(command)
-    expect becomes_true(1s, () => waiting.stdout().contains("Type yes"))
+    waiting = start_waiting(:at_prompt, command)
     if is_removed { remove_file("accounts") } else { write_file("accounts", "group dev\n") }
 
-    waiting.type_text("yes\n")
-    expect waiting.wait_for_exit(1m) == 2
-    expect waiting.stdout().ends_with("Type yes to carry out this plan.\n")
+    expect finish(waiting) == 2
+    expect waiting.stdout().ends_with(question)
     expect waiting.stderr() == if is_removed { file_lost } else { file_changed }
     expect read_file("ldap/journal.jsonl") is none
   })
@@ -240,19 +232,17 @@ test "today is the date in UTC, and a plan doesn't outlast it" with scenarios {
     tomorrow = time.date(Clock.now() + 24h)
     write_file("accounts", "user ann ann@example.com\nsuspend ann until {tomorrow}\n")
     move_clock(tomorrow.start_of_day() - 1m - Clock.now())
-    waiting = start_command(command)
-    expect becomes_true(1s, () => waiting.stdout().contains("Type yes"))
+    waiting = start_waiting(:at_prompt, command)
     expect steps_in(waiting.stdout(), "  ") == ["create suspended user ann as <ann@example.com>"]
 
-    if is_past_midnight { move_clock(1m) }
-    waiting.type_text("yes\n")
     if is_past_midnight {
-      expect waiting.wait_for_exit(1m) == 2
+      move_clock(tomorrow.start_of_day() - Clock.now())
+      expect finish(waiting) == 2
       expect waiting.stderr()
         == "provision: the date in UTC has changed since the plan was made, so run this again\n"
       expect read_file("ldap/journal.jsonl") is none
     } else {
-      expect waiting.wait_for_exit(1m) == 0
+      expect finish(waiting) == 0
       move_clock(1m)
       expect steps_in(run_command("{command} --yes").stdout, "Done: ")
         == ["restore user ann", "mail ann a temporary password at ann@example.com"]
@@ -295,24 +285,6 @@ test "in a directory from before there were suspensions, everyone is active" wit
   })
 }
 
-// What a run with --yes prints when all of these steps succeed.
-fn carried_out(steps: [Str], heading: Str = "") -> CommandResult {
-  var planned = "", done = ""
-  for index, step in steps {
-    planned.add("  {index + 1}. {step}\n")
-    done.add("Done: {index + 1}. {step}\n")
-  }
-
-  CommandResult {
-    stdout: "{heading}Plan: {steps.size} steps\n{planned}{done}The directory now matches the file.\n",
-  }
-}
-
-fn deletion_refused(count: Str, first: Str) -> Text {
-  "provision: the plan would delete {count}, starting with {first}, so nothing was changed. "
-    + "Suspend them first, or pass --delete-active.\n"
-}
-
 test "a joiner, a leaver and someone on leave" with scenarios {
   with_machine(() => {
     write_file(
@@ -332,7 +304,6 @@ test "a joiner, a leaver and someone on leave" with scenarios {
         """,
     )
 
-    heading = "There's no directory in that folder yet, so this starts from an empty one.\n"
     expect run_command("{command} --yes --today 2027-01-07") == carried_out(
       [
         "create user ann as Ann Lee <ann@example.com>",
@@ -347,7 +318,7 @@ test "a joiner, a leaver and someone on leave" with scenarios {
         "mail ann a temporary password at ann@example.com",
         "mail bob a temporary password at bob@example.com",
       ],
-      heading,
+      starts_empty,
     )
 
     expect run_command("{command} --yes --today 2027-01-31")
@@ -506,29 +477,14 @@ test "a user whom another run restores at the same time isn't deleted" with scen
     expect run_command("{command} --yes").exit_code == 0
 
     write_file("accounts", "")
-    waiting = start_command(command)
-    expect becomes_true(1s, () => waiting.stdout().contains("Type yes"))
+    waiting = start_waiting(:at_prompt, command)
     write_file("accounts", "user ann ann@example.com\n")
     expect run_command("{command} --yes").exit_code == 0
 
-    waiting.type_text("yes\n")
-    expect waiting.wait_for_exit(1m) == 2
+    expect finish(waiting) == 2
     expect run_command(command) == CommandResult { stdout: nothing_to_do }
   })
 }
-
-const three_joiners = """
-  user ann ann@example.com Ann Lee
-  user bob bob@example.com
-  user cy cy@example.com
-  group ops
-  role admin
-  member ann of ops
-  member bob of ops
-  grant admin on db to ops
-  """
-
-fn make_empty_directory() { write_file("ldap/journal.jsonl", "") }
 
 test "one user is let in, and later one is locked out, while the rest waits" with scenarios {
   with_machine(() => {
@@ -536,21 +492,16 @@ test "one user is let in, and later one is locked out, while the rest waits" wit
     expect run_command("{command} --yes --only ann") == missing_directory("ldap")
 
     make_empty_directory()
-    expect run_command("{command} --yes --only ann") == CommandResult {
-      stdout: """
-        Plan for ann: 4 steps (7 left out)
-          1. create user ann as Ann Lee <ann@example.com>
-          2. create group ops
-          3. add ann to ops
-          4. mail ann a temporary password at ann@example.com
-        Done: 1. create user ann as Ann Lee <ann@example.com>
-        Done: 2. create group ops
-        Done: 3. add ann to ops
-        Done: 4. mail ann a temporary password at ann@example.com
-        The steps for ann are done.
-
-        """,
-    }
+    expect run_command("{command} --yes --only ann") == carried_out(
+      [
+        "create user ann as Ann Lee <ann@example.com>",
+        "create group ops",
+        "add ann to ops",
+        "mail ann a temporary password at ann@example.com",
+      ],
+      only: "ann",
+      left_out: 7,
+    )
 
     expect run_command("{command} --yes --only ann")
       == CommandResult { stdout: "Nothing to do for ann, who is active.\n" }
@@ -643,40 +594,24 @@ test "a lockout that's lost in a comment shows, and is then carried out" with sc
       == CommandResult { stdout: "Nothing to do for ann, who is active.\n" }
 
     write_file("accounts", "{text}\nsuspend ann\n")
-    expect run_command("{command} --yes --only ann") == CommandResult {
-      stdout: """
-        Plan for ann: 1 step (0 left out)
-          1. suspend user ann
-        Done: 1. suspend user ann
-        The steps for ann are done.
-
-        """,
-    }
+    expect run_command("{command} --yes --only ann")
+      == carried_out(["suspend user ann"], only: "ann", left_out: 0)
 
     joiner = "user bob bob@example.com\ngroup ops\nrole admin\nmember bob of ops\n"
     write_file("accounts", "{text}\nsuspend ann\n{joiner}grant admin on db to ops\n")
     expect run_command("{command} {flags} --only ann")
       == CommandResult { stdout: "Nothing to do for ann, who is suspended.\n" }
-    expect run_command("{command} --yes --only bob") == CommandResult {
-      stdout: """
-        Plan for bob: 4 steps (2 left out)
-          1. create user bob as <bob@example.com>
-          2. create group ops
-          3. add bob to ops
-          4. mail bob a temporary password at bob@example.com
-        Done: 1. create user bob as <bob@example.com>
-        Done: 2. create group ops
-        Done: 3. add bob to ops
-        Done: 4. mail bob a temporary password at bob@example.com
-        The steps for bob are done.
-
-        """,
-    }
+    expect run_command("{command} --yes --only bob") == carried_out(
+      [
+        "create user bob as <bob@example.com>",
+        "create group ops",
+        "add bob to ops",
+        "mail bob a temporary password at bob@example.com",
+      ],
+      only: "bob",
+      left_out: 2,
+    )
   })
-}
-
-fn unknown_user(name: Str) -> CommandResult {
-  refused("there's no user '{name}' in the file or the directory")
 }
 
 test "--only takes one user, spelled as in the file or the directory" with scenarios {
@@ -708,10 +643,6 @@ test "--only takes one user, spelled as in the file or the directory" with scena
   })
 }
 
-fn missing_directory(folder: Str) -> CommandResult {
-  refused("there's no directory in \"{folder}\", and only a full run creates one")
-}
-
 test "--only is refused in a folder that has no directory, and creates nothing" with scenarios {
   folder = each("lpad", "new/ldap", "other")
   user = each("ann", "nobody")
@@ -728,11 +659,10 @@ test "--only is refused in a folder that has no directory, and creates nothing" 
 
 test "a full run still starts from an empty directory where --only was refused" with scenarios {
   with_machine(() => {
-    heading = "There's no directory in that folder yet, so this starts from an empty one.\n"
     write_file("accounts", "user ann ann@example.com Ann Lee\nsuspend ann\n")
     expect run_command("{command} --yes --only ann") == missing_directory("ldap")
     expect run_command("{command} --dry-run") == CommandResult {
-      stdout: heading + """
+      stdout: starts_empty + """
         Plan: 1 step
           1. create suspended user ann as Ann Lee <ann@example.com>
         This was a dry run, so nothing was changed.
@@ -755,7 +685,7 @@ test "a full run still starts from an empty directory where --only was refused" 
         "mail bob a temporary password at bob@example.com",
         "mail cy a temporary password at cy@example.com",
       ],
-      heading,
+      starts_empty,
     )
   })
 }
@@ -776,10 +706,6 @@ test "--only doesn't bring back a directory that goes away while it waits" with 
   })
 }
 
-fn names_in(folder: Path) -> List<Text> {
-  io.list_names(folder) catch e { panic("{e}") }
-}
-
 test "after a failure, a rerun with the same --only does the rest of those steps" with scenarios {
   with_machine(() => {
     make_empty_directory()
@@ -790,15 +716,8 @@ test "after a failure, a rerun with the same --only does the rest of those steps
     expect failed.stdout.ends_with("Failed: 4. mail ann a temporary password at ann@example.com\n")
 
     remove_file("outbox")
-    expect run_command("{command} --yes --only ann") == CommandResult {
-      stdout: """
-        Plan for ann: 1 step (0 left out)
-          1. mail ann a temporary password at ann@example.com
-        Done: 1. mail ann a temporary password at ann@example.com
-        The steps for ann are done.
-
-        """,
-    }
+    expect run_command("{command} --yes --only ann")
+      == carried_out(["mail ann a temporary password at ann@example.com"], only: "ann", left_out: 0)
   })
 }
 
@@ -834,33 +753,11 @@ test "--only gives nobody a role that the file has dropped, and still locks them
   })
 }
 
-const just_ann = "user ann ann@example.com\n"
-
 // Each of these is an edit to a file that has just Ann, and the options that carry it out.
 table Urgent | text: Str                               | options: Str {
   lockout    | "user ann ann@example.com\nsuspend ann" | "--only ann"
   joiner     | "user ann ann@example.com\nuser cy cy@example.com\nsuspend cy" | "--only cy"
   leaver     | ""                                      | "--only ann --delete-active"
-}
-
-// A run waits for a busy one before it plans, for the answer, and then for a run that's reading.
-type Wait = to_read | at_prompt | to_change
-
-// Starts a run and holds it back in this wait, so that others can go first.
-fn start_waiting(wait: Wait, arguments: Str) -> HostProcess {
-  _other_run = io.lock("ldap/", shared: wait is not :to_read) catch e { panic("{e}") }
-  waiting = start_command(if wait is :at_prompt { arguments } else { "{arguments} --yes" })
-  expect waiting.wait_for_exit(1s) is none
-  expect waiting.stdout().contains("Plan") == (wait is not :to_read)
-  waiting.signal(:stop)
-  waiting
-}
-
-// Lets it go on, and returns its exit code.
-fn finish(waiting: HostProcess) -> Int? {
-  waiting.type_text("yes\n")
-  waiting.signal(:cont)
-  waiting.wait_for_exit(1m)
 }
 
 test "a run that was waiting doesn't undo an urgent one that went first" with scenarios {
@@ -1007,13 +904,6 @@ test "a waiting plan runs just if no other run has carried out a step" (
   })
 }
 
-const relay_command = "accounts --directory ldap --from it@example.com --yes"
-
-fn with_relay(scene: fn()) {
-  settings: [Str] = ["SMTP={mail_relay_address("smtp")}"]
-  scenarios.run(main, autostart: false, settings: settings, scene)
-}
-
 test "the password reaches its user through the relay, and nowhere else" with scenarios {
   with_relay(() => {
     write_file("accounts", ann_in_ops)
@@ -1073,14 +963,6 @@ fn prepare_reorganization() {
   write_file("accounts", old_accounts)
   expect run_command(relay_command).exit_code == 0
   write_file("accounts", new_accounts)
-}
-
-// The steps that the output lists on lines that start with `label`, without their numbers.
-fn steps_in(output: Str, label: Str) -> List<Text> {
-  output.lines().filter_map(line => {
-    (_, step) = (try line.strip_prefix(label)).cut_text(". ")
-    copy try step
-  })
 }
 
 test "whatever fails, a rerun finishes the job and repeats no step that ran" with scenarios {
@@ -1215,11 +1097,9 @@ test "a plan that can't be shown isn't carried out" with scenarios {
 test "a run whose output is lost midway stops, and says how far it got" with scenarios {
   with_machine(() => {
     write_file("accounts", ann_in_ops)
-    process = start_command(command)
-    expect becomes_true(1s, () => process.stdout().contains("Type yes"))
+    process = start_waiting(:at_prompt, command)
     process.close_output()
-    process.type_text("yes\n")
-    expect process.wait_for_exit(1m) == 3
+    expect finish(process) == 3
     expect process.stderr().ends_with("The last step that ran was 1.\n")
     expect run_command("{command} --dry-run").stdout.starts_with("Plan: 3 steps\n  1. create group")
   })
@@ -1231,11 +1111,9 @@ test "a step's failure is told even if its report can't be printed" with scenari
     write_file("outbox", "This file is in the folder's way.")
     expect run_command("{command} --yes").exit_code == 1
 
-    process = start_command(command)
-    expect becomes_true(1s, () => process.stdout().contains("Type yes"))
+    process = start_waiting(:at_prompt, command)
     process.close_output()
-    process.type_text("yes\n")
-    expect process.wait_for_exit(1m) == 1
+    expect finish(process) == 1
     expect process.stderr().starts_with("provision: step 1 failed: the message wasn't sent: ")
   })
 }
@@ -1271,9 +1149,7 @@ test "a plan is declined, fails at its welcomes, is finished, and is then undone
       "mail bob a temporary password at bob@example.com",
     ]
 
-    plan = "There's no directory in that folder yet, so this starts from an empty one.\n"
-      + "Plan: 11 steps\n{listed("  ", changes + welcomes)}"
-    question = "Type yes to carry out this plan.\n"
+    plan = "{starts_empty}Plan: 11 steps\n{listed("  ", changes + welcomes)}"
     write_file("accounts", "grant admin on db to ops\n{two_teams}")
     expect run_command(command, input: "y\n") == CommandResult {
       exit_code: 4,
@@ -1313,11 +1189,6 @@ test "a plan is declined, fails at its welcomes, is finished, and is then undone
       "remove group ops",
     ])
   })
-}
-
-// A numbered line for each step, which starts with `label`.
-fn listed(label: Str, steps: [Str]) -> Text {
-  List.filled_by(steps.size, index => "{label}{index + 1}. {steps[index]}\n").join("")
 }
 
 test "a journal's torn end is left out, but damage before its end is refused" with scenarios {
