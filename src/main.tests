@@ -19,7 +19,9 @@ fn with_relay(scene: fn()) {
   scenarios.run(main, autostart: false, settings: settings, scene)
 }
 
-const file_changed = "provision: the file has changed since the plan was made, so run this again\n"
+fn overtaken(what: Str) -> Text {
+  "provision: {what} has changed since the plan was made, so run this again\n"
+}
 
 const file_lost =
   "provision: the file can't be read any more (\"accounts\": no such file or folder), "
@@ -198,7 +200,7 @@ test "a plan that has gone stale at the prompt isn't carried out" with scenarios
     expect run_command("{command} --yes").exit_code == 0
 
     expect finish(waiting) == 2
-    expect waiting.stderr().contains("the directory has changed since the plan was made")
+    expect waiting.stderr() == overtaken("the directory")
     expect count_files_containing("Temporary password") == 1
   })
 }
@@ -212,7 +214,7 @@ test "a file that's edited or removed at the prompt stops the plan" with scenari
 
     expect finish(waiting) == 2
     expect waiting.stdout().ends_with(question)
-    expect waiting.stderr() == if is_removed { file_lost } else { file_changed }
+    expect waiting.stderr() == if is_removed { file_lost } else { overtaken("the file") }
     expect read_file("ldap/journal.jsonl") is none
   })
 }
@@ -238,8 +240,7 @@ test "today is the date in UTC, and a plan doesn't outlast it" with scenarios {
     if is_past_midnight {
       move_clock(tomorrow.start_of_day() - Clock.now())
       expect finish(waiting) == 2
-      expect waiting.stderr()
-        == "provision: the date in UTC has changed since the plan was made, so run this again\n"
+      expect waiting.stderr() == overtaken("the date in UTC")
       expect read_file("ldap/journal.jsonl") is none
     } else {
       expect finish(waiting) == 0
@@ -471,18 +472,22 @@ test "--delete-active lifts that refusal alone" with scenarios {
 test "a user whom another run restores at the same time isn't deleted" with scenarios {
   with_machine(() => {
     // She has been welcomed, so being suspended is all that the other run changes.
-    write_file("accounts", "user ann ann@example.com\n")
-    expect run_command("{command} --yes").exit_code == 0
-    write_file("accounts", "user ann ann@example.com\nsuspend ann\n")
-    expect run_command("{command} --yes").exit_code == 0
+    for text in [just_ann, "{just_ann}suspend ann\n"] {
+      write_file("accounts", text)
+      expect run_command("{command} --yes").exit_code == 0
+    }
 
     write_file("accounts", "")
     waiting = start_waiting(:at_prompt, command)
-    write_file("accounts", "user ann ann@example.com\n")
-    expect run_command("{command} --yes").exit_code == 0
+    expect steps_in(waiting.stdout(), "  ") == ["delete user ann"]
 
-    expect finish(waiting) == 2
-    expect run_command(command) == CommandResult { stdout: nothing_to_do }
+    // The other run has its own file, so only the directory can overtake the waiting plan.
+    write_file("other", just_ann)
+    other_run = "other {usual_options} --yes"
+    expect run_command(other_run) == carried_out(["restore user ann"])
+
+    expect finish(waiting) == 2 and waiting.stderr() == overtaken("the directory")
+    expect run_command(other_run) == CommandResult { stdout: nothing_to_do }
   })
 }
 
@@ -771,7 +776,7 @@ test "a run that was waiting doesn't undo an urgent one that went first" with sc
     expect run_command("{command} --yes {urgent.options}").exit_code == 0
     exit_code = finish(waiting)
     expect steps_in(waiting.stdout(), "Done: ") == []
-    expect exit_code == 2 and waiting.stderr() == file_changed
+    expect exit_code == 2 and waiting.stderr() == overtaken("the file")
     expect run_command(command) == CommandResult { stdout: nothing_to_do }
     expect count_files_containing("Temporary password") == 1
   })
@@ -795,8 +800,7 @@ test "a plan at the prompt doesn't undo a lockout that put everything back as it
     exit_code = finish(waiting)
     expect steps_in(waiting.stdout(), "Done: ") == []
     expect exit_code == 2
-    expect waiting.stderr()
-      == "provision: the directory has changed since the plan was made, so run this again\n"
+    expect waiting.stderr() == overtaken("the directory")
   })
 }
 
