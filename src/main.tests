@@ -758,22 +758,34 @@ test "--only gives nobody a role that the file has dropped, and still locks them
   })
 }
 
-// Each of these is an edit to a file that has just Ann, and the options that carry it out.
-table Urgent | text: Str                               | options: Str {
-  lockout    | "user ann ann@example.com\nsuspend ann" | "--only ann"
-  joiner     | "user ann ann@example.com\nuser cy cy@example.com\nsuspend cy" | "--only cy"
-  leaver     | ""                                      | "--only ann --delete-active"
+// What may be saved, or given to another run, while a run waits. The directory has just Ann, so
+// `unchanged` has no steps. The generated tests leave a run waiting with `planned`.
+table Draft   | text: Str {
+  planned     | "user ann ann@example.com\ngroup ops\n"
+  same_size   | "user ann ann@example.com\ngroup dev\n"
+  commented   | "user ann ann@example.com\ngroup ops\n# a comment\n"
+  unchanged   | "user ann ann@example.com\n"
+  locked_out  | "user ann ann@example.com\nsuspend ann\n"
+  moved       | "user ann ann@example.org\n"
+  with_role   | "user ann ann@example.com\nrole admin\n"
+  with_joiner | "user ann ann@example.com\nuser cy cy@example.com\nsuspend cy\n"
+  empty       | ""
+  mistaken    | "nonsense"
 }
 
 test "a run that was waiting doesn't undo an urgent one that went first" with scenarios {
-  urgent = each(Urgent.all)
+  (draft, options) = each(
+    (Draft.locked_out, "--only ann"),
+    (Draft.with_joiner, "--only cy"),
+    (Draft.empty, "--only ann --delete-active"),
+  )
   with_machine(() => {
     write_file("accounts", just_ann)
     expect run_command("{command} --yes").exit_code == 0
     waiting = start_waiting(:to_read, command)
 
-    write_file("accounts", urgent.text)
-    expect run_command("{command} --yes {urgent.options}").exit_code == 0
+    write_file("accounts", draft.text)
+    expect run_command("{command} --yes {options}").exit_code == 0
     exit_code = finish(waiting)
     expect steps_in(waiting.stdout(), "Done: ") == []
     expect exit_code == 2 and waiting.stderr() == overtaken("the file")
@@ -785,7 +797,7 @@ test "a run that was waiting doesn't undo an urgent one that went first" with sc
 test "a plan at the prompt doesn't undo a lockout that put everything back as it was"
     with scenarios {
   with_machine(() => {
-    locked_out = "{just_ann}suspend ann\n"
+    locked_out = Draft.locked_out.text
     for text in [just_ann, locked_out] {
       write_file("accounts", text)
       expect run_command("{command} --yes").exit_code == 0
@@ -802,14 +814,6 @@ test "a plan at the prompt doesn't undo a lockout that put everything back as it
     expect exit_code == 2
     expect waiting.stderr() == overtaken("the directory")
   })
-}
-
-table Draft  | text: Str {
-  planned    | "user ann ann@example.com\ngroup ops\n"
-  same_size  | "user ann ann@example.com\ngroup dev\n"
-  locked_out | "user ann ann@example.com\ngroup ops\nsuspend ann\n"
-  commented  | "user ann ann@example.com\ngroup ops\n# a comment\n"
-  mistaken   | "nonsense"
 }
 
 // What can happen while a run waits.
@@ -853,15 +857,7 @@ test "however a run waits, its plan runs just if nothing has overtaken it" (
   })
 }
 
-// What another run can do to Ann or beside her, and whether it's allowed to.
-table OtherFile | text: Str {
-  unchanged     | "user ann ann@example.com"
-  suspended     | "user ann ann@example.com\nsuspend ann"
-  moved         | "user ann ann@example.org"
-  with_role     | "user ann ann@example.com\nrole admin"
-  deleted       | ""
-}
-
+// How another run is started, which decides whether it may carry out its plan.
 table OtherMode   | options: Str {
   confirmed       | "--yes --delete-active"
   unless_deleting | "--yes"
@@ -871,7 +867,7 @@ table OtherMode   | options: Str {
 
 test "a waiting plan runs just if no other run has carried out a step" (
   is_at_prompt: Bool,
-  others: List<(OtherFile, OtherMode)>,
+  others: List<(Draft, OtherMode)>,
   is_put_back: Bool,
   is_line_torn: Bool,
 ) with scenarios {
@@ -882,14 +878,10 @@ test "a waiting plan runs just if no other run has carried out a step" (
     waiting = start_waiting(if is_at_prompt { :at_prompt } else { :to_change }, command)
 
     var steps_run = 0
-    last_run: List<(OtherFile, OtherMode)> = if is_put_back {
-      [(:unchanged, :confirmed)]
-    } else {
-      []
-    }
+    last_run: List<(Draft, OtherMode)> = if is_put_back { [(:unchanged, :confirmed)] } else { [] }
 
-    for (file, mode) in others + last_run {
-      write_file("other", file.text)
+    for (draft, mode) in others + last_run {
+      write_file("other", draft.text)
       result = run_command("other {usual_options} {mode.options}")
       steps_run += steps_in(result.stdout, "Done: ").size
     }
