@@ -1,6 +1,6 @@
 // What the tests that run the whole command share. src/main.tests gives them their machine.
 import io
-import server/scenarios { CommandResult, HostProcess, start_command, write_file }
+import server/scenarios { CommandResult, HostProcess, run_command, start_command, write_file }
 
 // Command lines
 
@@ -23,6 +23,28 @@ pub const three_joiners = """
   member bob of ops
   grant admin on db to ops
   """
+
+const old_accounts = """
+  user ann ann@example.com
+  group ops
+  role admin
+  member ann of ops
+  grant admin on db to ops
+  """
+
+const new_accounts = """
+  user ann ann@example.com
+  user bob bob@example.com
+  group dev
+  member bob of dev
+  """
+
+// Fills the directory with the old accounts, and leaves the new ones in the file.
+pub fn prepare_reorganization() {
+  write_file("accounts", old_accounts)
+  expect run_command(relay_command).exit_code == 0
+  write_file("accounts", new_accounts)
+}
 
 pub fn make_empty_directory() { write_file("ldap/journal.jsonl", "") }
 
