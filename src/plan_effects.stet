@@ -8,8 +8,8 @@ import ./directory { Change, Snapshot }
 import ./fake_directory { FakeDirectory }
 import ./file_rules { words_in }
 import ./plan_rules {
-  deletes_active, gives_no_unwanted_role, has_no_repeats, is_in_order, is_in_scope, is_needed,
-  is_unwanted_gain, phase,
+  Phase, deletes_active, gives_no_unwanted_role, has_no_repeats, is_in_order, is_in_scope,
+  is_needed, is_unwanted_gain, phase,
 }
 import ./planner { Scope, Step, limit, plan }
 
@@ -348,12 +348,12 @@ proof fn split_by_phase(current: Snapshot, wanted: Accounts, scope: Scope, steps
   claim every step: Step {
     if is_needed(step, current, wanted)
         and is_in_scope(step, scope, wanted)
-        and phase(step) < phase(steps[at]) {
+        and phase(step).is_before(phase(steps[at])) {
       steps[..at].has(step)
     }
   }
 
-  claim every step in steps[..at] { phase(step) <= phase(steps[at]) }
+  claim every step in steps[..at] { not phase(steps[at]).is_before(phase(step)) }
 }
 
 // By the time that something is deleted, whatever depended on it has gone.
@@ -366,7 +366,7 @@ proof fn is_unused_when_deleted(
   dependency: Dependency,
 ) {
   require is_plan(steps, current, wanted, scope), wanted.is_consistent(), 0 <= at < steps.size
-  require phase(steps[at]) == 2, not wanted.has(dependency)
+  require phase(steps[at]) == :deletions, not wanted.has(dependency)
   require if scope is :only(user) { dependency == :user(user) }
   claim not after_steps(current, steps[..at]).is_in_use(dependency)
 
@@ -394,7 +394,9 @@ proof fn exists_when_assigned(
   at: Int,
   name: Name,
 ) {
-  require is_plan(steps, current, wanted, scope), 0 <= at < steps.size, phase(steps[at]) > 4
+  require is_plan(steps, current, wanted, scope),
+    0 <= at < steps.size,
+    Phase.creations.is_before(phase(steps[at]))
 
   spec now = after_steps(current, steps[..at])
   claim if wanted.users.has(name) and (scope is :everyone or scope == :only(name)) {

@@ -57,24 +57,36 @@ pub spec fn is_in_scope(step: Step, scope: Scope, wanted: Accounts) -> Bool {
     or (step is :change(:create_group(group)) and wanted.members.has(Member { user, group }))
 }
 
-// Every step of one phase comes before any step of the next.
-pub spec fn phase(step: Step) -> Int {
+// Every step of one phase comes before any step of the next, in this order.
+pub type Phase =
+  | suspensions
+  | revocations
+  | deletions
+  | updates
+  | creations
+  | assignments
+  | restorations
+  | welcomes
+
+pub spec fn Phase.is_before(self, other: Phase) -> Bool { Int(self) < Int(other) }
+
+pub spec fn phase(step: Step) -> Phase {
   match step {
-    :change(:suspend_user(_)) => 0
-    :change(:revoke(_) | :remove_member(_)) => 1
-    :change(:remove_group(_) | :remove_role(_) | :delete_user(_)) => 2
-    :change(:update_user(_, _)) => 3
-    :change(:create_user(_, _) | :create_suspended_user(_, _)) => 4
-    :change(:create_group(_) | :create_role(_)) => 4
-    :change(:add_member(_) | :grant(_)) => 5
-    :change(:restore_user(_)) => 6
-    :change(:set_password(_, _)) | :welcome(_, _) => 7
+    :change(:suspend_user(_)) => :suspensions
+    :change(:revoke(_) | :remove_member(_)) => :revocations
+    :change(:remove_group(_) | :remove_role(_) | :delete_user(_)) => :deletions
+    :change(:update_user(_, _)) => :updates
+    :change(:create_user(_, _) | :create_suspended_user(_, _)) => :creations
+    :change(:create_group(_) | :create_role(_)) => :creations
+    :change(:add_member(_) | :grant(_)) => :assignments
+    :change(:restore_user(_)) => :restorations
+    :change(:set_password(_, _)) | :welcome(_, _) => :welcomes
   }
 }
 
 pub spec fn is_in_order(steps: [Step]) -> Bool {
   every i in 0..steps.size {
-    every j in 0..i { phase(steps[j]) <= phase(steps[i]) }
+    every j in 0..i { not phase(steps[i]).is_before(phase(steps[j])) }
   }
 }
 
@@ -86,12 +98,12 @@ pub spec fn has_no_repeats<T: Exact + Equal>(items: [T]) -> Bool {
 
 pub spec fn is_whole_phase(
   steps: [Step],
-  number: Int,
+  which: Phase,
   current: Snapshot,
   wanted: Accounts,
 ) -> Bool {
   has_no_repeats(steps) and every step: Step {
-    steps.has(step) == (phase(step) == number and is_needed(step, current, wanted))
+    steps.has(step) == (phase(step) == which and is_needed(step, current, wanted))
   }
 }
 

@@ -36,7 +36,7 @@ pub fn plan(current: Snapshot, wanted: Accounts) -> List<Step> {
 }
 
 fn suspensions(current: Snapshot, wanted: Accounts) -> List<Step> {
-  claim is_whole_phase(result, 0, current, wanted)
+  claim is_whole_phase(result, :suspensions, current, wanted)
 
   wanted.users.keys()
     .filter(name => wanted.suspended.has(name) and current.accounts.is_active(name))
@@ -44,7 +44,7 @@ fn suspensions(current: Snapshot, wanted: Accounts) -> List<Step> {
 }
 
 fn revocations(current: Snapshot, wanted: Accounts) -> List<Step> {
-  claim is_whole_phase(result, 1, current, wanted)
+  claim is_whole_phase(result, :revocations, current, wanted)
 
   held = current.accounts
   only_in(held.grants, wanted.grants).map(grant => Step.change(:revoke(grant)))
@@ -52,14 +52,14 @@ fn revocations(current: Snapshot, wanted: Accounts) -> List<Step> {
 }
 
 fn deletions(current: Snapshot, wanted: Accounts) -> List<Step> {
-  claim is_whole_phase(result, 2, current, wanted)
+  claim is_whole_phase(result, :deletions, current, wanted)
 
   held = current.accounts
   groups = only_in(held.groups, wanted.groups).map(name => Step.change(:remove_group(name)))
   roles = only_in(held.roles, wanted.roles).map(name => Step.change(:remove_role(name)))
   users = users_only_in(held, wanted).map(name => Step.change(:delete_user(name)))
   prove every step: Step {
-    if phase(step) == 2 and is_needed(step, current, wanted) {
+    if phase(step) == :deletions and is_needed(step, current, wanted) {
       match step {
         :change(:remove_group(_)) => groups.has(step)
         :change(:remove_role(_)) => roles.has(step)
@@ -72,7 +72,7 @@ fn deletions(current: Snapshot, wanted: Accounts) -> List<Step> {
 }
 
 fn updates(current: Snapshot, wanted: Accounts) -> List<Step> {
-  claim is_whole_phase(result, 3, current, wanted)
+  claim is_whole_phase(result, :updates, current, wanted)
 
   held = current.accounts
   wanted.users.keys()
@@ -81,7 +81,7 @@ fn updates(current: Snapshot, wanted: Accounts) -> List<Step> {
 }
 
 fn creations(current: Snapshot, wanted: Accounts) -> List<Step> {
-  claim is_whole_phase(result, 4, current, wanted)
+  claim is_whole_phase(result, :creations, current, wanted)
 
   held = current.accounts
   users = users_only_in(wanted, held).map(
@@ -96,7 +96,7 @@ fn creations(current: Snapshot, wanted: Accounts) -> List<Step> {
   groups = only_in(wanted.groups, held.groups).map(name => Step.change(:create_group(name)))
   roles = only_in(wanted.roles, held.roles).map(name => Step.change(:create_role(name)))
   prove every step: Step {
-    if phase(step) == 4 and is_needed(step, current, wanted) {
+    if phase(step) == :creations and is_needed(step, current, wanted) {
       match step {
         :change(:create_group(_)) => groups.has(step)
         :change(:create_role(_)) => roles.has(step)
@@ -109,7 +109,7 @@ fn creations(current: Snapshot, wanted: Accounts) -> List<Step> {
 }
 
 fn assignments(current: Snapshot, wanted: Accounts) -> List<Step> {
-  claim is_whole_phase(result, 5, current, wanted)
+  claim is_whole_phase(result, :assignments, current, wanted)
 
   held = current.accounts
   only_in(wanted.members, held.members).map(member => Step.change(:add_member(member)))
@@ -117,7 +117,7 @@ fn assignments(current: Snapshot, wanted: Accounts) -> List<Step> {
 }
 
 fn restorations(current: Snapshot, wanted: Accounts) -> List<Step> {
-  claim is_whole_phase(result, 6, current, wanted)
+  claim is_whole_phase(result, :restorations, current, wanted)
 
   held = current.accounts
   wanted.users.keys()
@@ -126,7 +126,7 @@ fn restorations(current: Snapshot, wanted: Accounts) -> List<Step> {
 }
 
 fn welcomes(current: Snapshot, wanted: Accounts) -> List<Step> {
-  claim is_whole_phase(result, 7, current, wanted)
+  claim is_whole_phase(result, :welcomes, current, wanted)
 
   wanted.users.keys()
     .filter(name => not wanted.suspended.has(name) and current.owes_welcome(name))
