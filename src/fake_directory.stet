@@ -1,7 +1,7 @@
 // A directory in memory. Like a real one, it refuses a change that comes out of order.
 import ./accounts { Accounts, Contact, Dependency, Grant, Member, Name }
 import ./directory { Change, Directory, Refusal, Snapshot }
-import ./plan_effects { model_of }
+import ./directory_model { model_of }
 
 pub type FakeDirectory {
   pub readonly snapshot: Snapshot,

@@ -3,11 +3,11 @@
 import io
 import json
 import ./directory { Change, Directory, Snapshot }
+import ./directory_model { Model, model_of }
 import ./fake_directory { FakeDirectory }
 import ./journal_rules {
   after_changes, are_accepted, end_of_last_line, has_no_zeros, holds_journal, records,
 }
-import ./plan_effects { Model, model_of }
 
 // A longer line is synced a piece at a time, so a crash can only garble this many of the file's
 // last bytes. Nearly every line is shorter.

@@ -2,7 +2,7 @@
 // compiled.
 import json
 import ./directory { Change }
-import ./plan_effects { Model }
+import ./directory_model { Model }
 
 // The text has a line for each of these changes, and nothing else.
 pub spec fn records(text: [u8], changes: [Change]) -> Bool {

@@ -94,15 +94,6 @@ pub proof fn full_run_does_the_rest(
   }
 }
 
-// The user holds the grant's role on its resource, through any group.
-spec fn Model.holds_role_of(self, user: Name, grant: Grant) -> Bool {
-  any other: Grant {
-    other.role == grant.role
-      and other.resource == grant.resource
-      and @gives_role(Member { user, group: other.group }, other)
-  }
-}
-
 spec fn is_meant_to_hold(wanted: Accounts, user: Name, grant: Grant) -> Bool {
   wanted.is_active(user) and any other in wanted.grants {
     other.role == grant.role

@@ -2,9 +2,9 @@
 // could then undo what was done meanwhile, such as a lockout.
 import io
 import time
+import ./directory_model { model_of }
 import ./inputs { Source, is_pipe }
 import ./journal { Journal, Turn }
-import ./plan_effects { model_of }
 import ./planner { Scope }
 import ./proposals { Proposal }
 import ./refusals { no_directory }
