@@ -8,7 +8,7 @@ import ./delivery
 import ./directory { Directory }
 import ./journal
 import ./mail_out { Mailer }
-import ./plan_effects { empty_plan_has_its_user }
+import ./plan_guarantees { empty_plan_has_its_user }
 import ./proposals { Proposal, propose }
 import ./recheck { open_unchanged }
 import ./refusals { refuse_active_deletions, refuse_unwanted_role }

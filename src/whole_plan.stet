@@ -5,7 +5,7 @@ import ./accounts { Accounts }
 import ./directory { Change, Directory, Snapshot }
 import ./directory_model { after_steps, model_of }
 import ./journal { Journal }
-import ./plan_effects { every_step_is_accepted, plan_yields_wanted }
+import ./plan_guarantees { every_step_is_accepted, plan_yields_wanted }
 import ./planner { Scope, limit, plan }
 
 // Asks the journal for the changes that a run asks for, and returns the first answer that isn't

@@ -1,5 +1,5 @@
-// Proofs of what a plan for one user does. None of this is compiled.
-part of plan_effects
+// What a plan for one user guarantees as well. None of this is compiled.
+part of plan_guarantees
 
 // Wherever it stops, everyone else is as they were, and it has mailed none of them.
 pub proof fn others_are_left_alone(
@@ -55,14 +55,6 @@ pub proof fn user_ends_as_wanted(current: Snapshot, wanted: Accounts, user: Name
   track_user(current, wanted, steps, user)
   track_suspension(current, wanted, steps, user)
   if wanted.users.has(user) { track_welcome(current, wanted, steps, user) }
-}
-
-// If there's nothing to do for a user whom the file names, the directory has them.
-pub proof fn empty_plan_has_its_user(current: Snapshot, wanted: Accounts, user: Name) {
-  require limit(plan(current, wanted), :only(user), wanted).is_empty()
-  claim current.accounts.users.has(user) == wanted.users.has(user)
-
-  user_ends_as_wanted(current, wanted, user)
 }
 
 // A full plan afterward has just the steps that were left out, and yields the wanted accounts.
