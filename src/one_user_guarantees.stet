@@ -86,46 +86,6 @@ pub proof fn full_run_does_the_rest(
   }
 }
 
-spec fn is_meant_to_hold(wanted: Accounts, user: Name, grant: Grant) -> Bool {
-  wanted.is_active(user) and any other in wanted.grants {
-    other.role == grant.role
-      and other.resource == grant.resource
-      and wanted.members.has(Member { user, group: other.group })
-  }
-}
-
-// Wherever a plan that isn't refused stops, nobody holds a role that they neither had before nor
-// are meant to have.
-pub proof fn no_unwanted_role_for_one(
-  current: Snapshot,
-  wanted: Accounts,
-  user: Name,
-  steps_run: Int,
-  member: Member,
-  grant: Grant,
-) {
-  spec steps = limit(plan(current, wanted), :only(user), wanted)
-
-  require wanted.is_consistent(), gives_no_unwanted_role(:only(user), current.accounts, wanted)
-  require 0 <= steps_run <= steps.size
-  require after_steps(current, steps[..steps_run]).gives_role(member, grant)
-
-  claim model_of(current).holds_role_of(member.user, grant)
-    or is_meant_to_hold(wanted, member.user, grant)
-
-  if steps_run > 0 {
-    split_by_phase(current, wanted, :only(user), steps, steps_run - 1)
-  }
-
-  track_member(current, wanted, steps[..steps_run], member)
-  track_grant(current, wanted, steps[..steps_run], grant)
-  track_user(current, wanted, steps[..steps_run], member.user)
-  track_suspension(current, wanted, steps[..steps_run], member.user)
-  prove model_of(current).gives_role(member, grant)
-    or (member.user == user and wanted.is_active(user) and wanted.members.has(member))
-  prove not is_unwanted_gain(grant, user, current.accounts, wanted)
-}
-
 // A plan that's refused would have left its user with a role that they aren't meant to have. It's
 // never one that suspends or deletes them.
 pub proof fn refusal_has_a_cause(current: Snapshot, wanted: Accounts, user: Name, grant: Grant) {

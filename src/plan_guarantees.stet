@@ -130,53 +130,64 @@ pub proof fn both_exist_before_joining(
   track_group(current, wanted, steps[..at], member.group)
 }
 
-// Wherever a run stops, any membership and grant that are in force together were both there at the
-// start, or are both wanted. So nobody has gained a role that the file doesn't give them.
-pub proof fn no_unwanted_access(
-  current: Snapshot,
-  wanted: Accounts,
-  steps_run: Int,
-  member: Member,
-  grant: Grant,
-) {
-  spec steps = plan(current, wanted)
-
-  require 0 <= steps_run < steps.size
-
-  spec stopped = after_steps(current, steps[..steps_run])
-  claim if stopped.members.has(member) and stopped.grants.has(grant) {
-    (current.accounts.members.has(member) and current.accounts.grants.has(grant))
-      or (wanted.members.has(member) and wanted.grants.has(grant))
+spec fn is_meant_to_hold(wanted: Accounts, user: Name, grant: Grant) -> Bool {
+  wanted.is_active(user) and any other in wanted.grants {
+    other.role == grant.role
+      and other.resource == grant.resource
+      and wanted.members.has(Member { user, group: other.group })
   }
-
-  split_by_phase(current, wanted, :everyone, steps, steps_run)
-  track_member(current, wanted, steps[..steps_run], member)
-  track_grant(current, wanted, steps[..steps_run], grant)
 }
 
-// Nor has anyone got back, by being restored, a role that the file doesn't give them today.
+// Wherever a plan that isn't refused stops, nobody holds a role that they neither had before nor
+// are meant to have. This is rule 7 in NOTES.md.
 pub proof fn no_unwanted_role(
   current: Snapshot,
   wanted: Accounts,
+  scope: Scope,
   steps_run: Int,
   member: Member,
   grant: Grant,
 ) {
-  spec steps = plan(current, wanted)
+  spec steps = limit(plan(current, wanted), scope, wanted)
 
-  require wanted.is_consistent(), 0 <= steps_run < steps.size
-  require after_steps(current, steps[..steps_run]).gives_role(member, grant)
+  require 0 <= steps_run <= steps.size, gives_no_unwanted_role(scope, current.accounts, wanted)
 
-  claim model_of(current).gives_role(member, grant)
-    or (wanted.members.has(member)
-      and wanted.grants.has(grant)
-      and not wanted.suspended.has(member.user))
+  spec stopped = after_steps(current, steps[..steps_run])
+  spec holds_role = wanted.is_consistent() and stopped.gives_role(member, grant)
+  claim if holds_role {
+    model_of(current).holds_role_of(member.user, grant)
+      or is_meant_to_hold(wanted, member.user, grant)
+  }
 
-  split_by_phase(current, wanted, :everyone, steps, steps_run)
+  // A full plan is never refused for this, and promises more. They had the role, or are meant to
+  // have it, through that very group.
+  spec is_wanted = wanted.members.has(member) and wanted.grants.has(grant)
+  claim if scope is :everyone and holds_role {
+    model_of(current).gives_role(member, grant)
+      or (is_wanted and not wanted.suspended.has(member.user))
+  }
+
+  // Nor does a full plan rely on a suspension for that. Even for a suspended user, a membership and
+  // a grant are only there together if both were there at the start, or both are wanted.
+  claim if scope is :everyone and stopped.members.has(member) and stopped.grants.has(grant) {
+    (current.accounts.members.has(member) and current.accounts.grants.has(grant)) or is_wanted
+  }
+
+  if steps_run > 0 { split_by_phase(current, wanted, scope, steps, steps_run - 1) }
   track_member(current, wanted, steps[..steps_run], member)
   track_grant(current, wanted, steps[..steps_run], grant)
   track_user(current, wanted, steps[..steps_run], member.user)
   track_suspension(current, wanted, steps[..steps_run], member.user)
+  if scope is :only(user) and holds_role {
+    // A plan for one user changes no grant, so only that user can gain a role.
+    if member.user != user {
+      others_are_left_alone(current, wanted, user, steps_run, member.user)
+    }
+
+    prove model_of(current).gives_role(member, grant)
+      or (member.user == user and wanted.is_active(user) and wanted.members.has(member))
+    prove not is_unwanted_gain(grant, user, current.accounts, wanted)
+  }
 }
 
 // No step makes active, gives a role to or welcomes someone whom the file suspends today.
@@ -204,7 +215,7 @@ pub proof fn suspended_user_gains_nothing(
   track_suspension(current, wanted, steps[..at], user)
 }
 
-// Their welcome isn't forgotten, so the plan that restores them has it.
+// A suspended joiner's welcome isn't forgotten, so the plan that restores them has it.
 pub proof fn welcome_waits(current: Snapshot, wanted: Accounts, scope: Scope, user: Name) {
   require wanted.is_consistent(), wanted.suspended.has(user)
   require not current.accounts.users.has(user) or current.awaiting_welcome.has(user)
