@@ -51,28 +51,30 @@ fn accounts_of(facts: [Fact]) -> Accounts {
   parse(text, today)
 }
 
-// The changes that fill an empty directory. A test makes them without going through the port, so
-// that they aren't among its recorded calls. Everyone is welcomed before they're suspended.
-fn changes_to_build(current: Accounts) -> List<Change> {
+// Fills the empty directory without going through the port, so that the changes aren't among a
+// test's recorded calls. Everyone is welcomed before they're suspended.
+fn FakeDirectory.fill(edit self, current: Accounts) {
   all_active = Accounts { ..current, suspended: Set() }
-  changes: List<Change> = planner.plan(directory.Snapshot {}, all_active).map(step => match step {
-    :change(change) => change
-    :welcome(user, _) => :set_password(user, "their own")
-  })
+  for step in planner.plan(directory.Snapshot {}, all_active) {
+    @make(match step {
+      :change(change) => change
+      :welcome(user, _) => :set_password(user, "their own")
+    })
+  }
 
-  changes + current.suspended.map(user => Change.suspend_user(user))
+  for user in current.suspended { @make(:suspend_user(user)) }
 }
 
 fn plan_for(wanted: Accounts) -> List<Step> { planner.plan(Directory.snapshot, wanted) }
 
-fn reconcile(wanted: Accounts) -> Stopped? {
+fn run_full_plan(wanted: Accounts) -> Stopped? {
   run(plan_for(wanted), it_desk(), _ => {})
 }
 
 test "a plan reaches the wanted accounts, and leaves nothing to do" (from: [Fact], to: [Fact]) {
-  for setup in changes_to_build(accounts_of(from)) { Directory.make(setup) }
+  Directory.fill(accounts_of(from))
   wanted = accounts_of(to)
-  expect reconcile(wanted) is none
+  expect run_full_plan(wanted) is none
   expect Directory.snapshot.accounts == wanted
   expect plan_for(wanted).is_empty()
 }
@@ -83,8 +85,8 @@ fn mentions(grant: Grant, group: Name) -> Bool {
 
 test "a group's grants are revoked before it's removed" (from: [Fact], to: [Fact]) {
   current = accounts_of(from)
-  for setup in changes_to_build(current) { Directory.make(setup) }
-  _ = reconcile(accounts_of(to))
+  Directory.fill(current)
+  _ = run_full_plan(accounts_of(to))
 
   expect before Directory.apply(change) {
     if change is :remove_group(group) {
@@ -104,8 +106,8 @@ fn creation_of(user: Name, wanted: Accounts) -> Change {
 test "a user joins a group only after both exist" (from: [Fact], to: [Fact]) {
   current = accounts_of(from)
   wanted = accounts_of(to)
-  for setup in changes_to_build(current) { Directory.make(setup) }
-  _ = reconcile(wanted)
+  Directory.fill(current)
+  _ = run_full_plan(wanted)
 
   expect before Directory.apply(change) {
     if change is :add_member(member) {
@@ -118,9 +120,9 @@ test "a user joins a group only after both exist" (from: [Fact], to: [Fact]) {
 }
 
 test "no user or group that's still wanted is deleted" (from: [Fact], to: [Fact]) {
-  for setup in changes_to_build(accounts_of(from)) { Directory.make(setup) }
+  Directory.fill(accounts_of(from))
   wanted = accounts_of(to)
-  _ = reconcile(wanted)
+  _ = run_full_plan(wanted)
 
   for user, _ in wanted.users { expect Directory.apply(:delete_user(user)) never called }
   for group in wanted.groups { expect Directory.apply(:remove_group(group)) never called }
@@ -129,8 +131,8 @@ test "no user or group that's still wanted is deleted" (from: [Fact], to: [Fact]
 test "each new user is mailed their password once, and nobody else is" (from: [Fact], to: [Fact]) {
   current = accounts_of(from)
   wanted = accounts_of(to)
-  for setup in changes_to_build(current) { Directory.make(setup) }
-  _ = reconcile(wanted)
+  Directory.fill(current)
+  _ = run_full_plan(wanted)
 
   expect Mailer.sent.size == wanted.users.count(
     (user, _) => not current.users.has(user) and not wanted.suspended.has(user)
@@ -183,7 +185,7 @@ test "a run stops at its first failure, and a rerun does only the rest" (
 ) {
   current = accounts_of(from)
   wanted = accounts_of(to)
-  for setup in changes_to_build(current) { Directory.make(setup) }
+  Directory.fill(current)
 
   steps = plan_for(wanted)
   if steps.is_empty() { return }
@@ -203,7 +205,7 @@ test "a run stops at its first failure, and a rerun does only the rest" (
   rest = steps[if fault is :lost_reply { failing + 1 } else { failing }..]
   expect plan_for(wanted).size == rest.size and plan_for(wanted).all(step => rest.has(step))
 
-  expect reconcile(wanted) is none
+  expect run_full_plan(wanted) is none
   expect Directory.snapshot.accounts == wanted and plan_for(wanted).is_empty()
 
   // No password was sent twice or shown, and each person's newest message has the one that works.
@@ -273,7 +275,7 @@ test "a run for one user leaves the others alone, and a full run does the rest" 
   person: Person,
   steps_run_before: StepLimit,
 ) {
-  for setup in changes_to_build(accounts_of(from)) { Directory.make(setup) }
+  Directory.fill(accounts_of(from))
   wanted = accounts_of(to)
   user: Name = person.name
 
@@ -296,7 +298,7 @@ test "a run for one user leaves the others alone, and a full run does the rest" 
     expect Directory.password_hashes.get(other.name) == passwords.get(other.name)
   }
 
-  expect reconcile(wanted) is none
+  expect run_full_plan(wanted) is none
   expect Directory.snapshot.accounts == wanted and plan_for(wanted).is_empty()
   owed = wanted.users.keys().filter(name => wanted.is_active(name) and not passwords.has(name))
   welcomed: List<Name> = Mailer.sent.map(message => field_in(message.text, "User name: "))
@@ -310,7 +312,7 @@ test "a plan for one user is refused just if one of its steps would give an unwa
 ) {
   current = accounts_of(from)
   wanted = accounts_of(to)
-  for setup in changes_to_build(current) { Directory.make(setup) }
+  Directory.fill(current)
 
   var gave_unwanted_role = false
   for step in plan_only(person.name, wanted) {
@@ -325,9 +327,9 @@ test "a plan for one user is refused just if one of its steps would give an unwa
 
 test "a member who is leaving a group never gets its new grant" {
   start = "user bob bob@example.com\ngroup ops\nrole admin\n"
-  for setup in changes_to_build(parse(start + "member bob of ops", today)) { Directory.make(setup) }
+  Directory.fill(parse(start + "member bob of ops", today))
 
-  expect reconcile(parse(start + "grant admin on db to ops", today)) is none
+  expect run_full_plan(parse(start + "grant admin on db to ops", today)) is none
   expect before Directory.apply(change) {
     if change is :grant(_) {
       Directory.apply(:remove_member(accounts.Member { user: "bob", group: "ops" })) returned :done
