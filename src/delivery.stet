@@ -55,9 +55,8 @@ fn save_in_outbox(folder: Path, message: smtp.Mail) -> Mailer.send {
 }
 
 // A relay on this port expects TLS from the start, so it never greets a client that has none.
-const tls_port = 465
+const tls_only_port = 465
 
-// TLS is only left out for a relay on this machine, and only if no setting calls for it.
 pub fn relay_from_settings() -> Delivery {
   address =
     Env.get("SMTP") else fail error.other("set SMTP to a relay's HOST:PORT, or use --outbox")
@@ -66,24 +65,35 @@ pub fn relay_from_settings() -> Delivery {
   if address == "log" { fail error.other("SMTP=log would put passwords in the log") }
 
   // The library's own message for this would suggest SMTP=log.
-  (with_tls, peer) = (mail.relay("SMTP"), settings.peer("SMTP")) catch _ {
+  (relay, peer) = (mail.relay("SMTP"), settings.peer("SMTP")) catch _ {
     fail error.other("SMTP has to be in the form HOST:PORT")
   }
 
-  tls = Env.get("SMTP_TLS")
-  if tls is some(value) and value != "required" {
+  is_tls_required = read_tls_setting()
+  has_login = settings.has("SMTP_LOGIN")
+
+  // TLS is always used, except for a relay on this machine when none of these calls for it.
+  calls_for_tls = is_tls_required or has_login or peer?.port == tls_only_port
+  if not calls_for_tls and plain_relay_on_this_machine() is some(plain) {
+    return :relay(plain, has_tls: false)
+  }
+
+  :relay(if has_login { relay.with_login_from_env("SMTP_LOGIN") } else { relay }, has_tls: true)
+}
+
+// Whether SMTP_TLS demands TLS.
+fn read_tls_setting() -> Bool {
+  value = Env.get("SMTP_TLS") else return false
+  if value != "required" {
     fail error.other("SMTP_TLS has to be 'required', or not set")
   }
 
-  if settings.has("SMTP_LOGIN") {
-    return :relay(with_tls.with_login_from_env("SMTP_LOGIN"), has_tls: true)
-  }
+  true
+}
 
-  if tls is not none or peer?.port == tls_port { return :relay(with_tls, has_tls: true) }
-
-  // This fails for a relay on another machine.
-  plain = mail.relay_plain("SMTP") catch _ { return :relay(with_tls, has_tls: true) }
-  :relay(plain, has_tls: false)
+// Returns none if the relay is on another machine.
+fn plain_relay_on_this_machine() -> mail.Relay? {
+  mail.relay_plain("SMTP") catch _ { return none }
 }
 
 fn send_to_relay(relay: mail.Relay, has_tls: Bool, message: smtp.Mail) -> Mailer.send {
