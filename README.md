@@ -176,7 +176,7 @@ This and the next section hold for any directory and any file that's accepted, o
 *Limit:* After `--only`, a role whose grant the file has dropped can stay with its user until a full
 run.
 
-### A plan does no harm on the way
+### A plan keeps these rules at every step
 - It deletes no user or group that the file declares. A group is removed only after every grant that
   depends on it, and a user joins a group only after both exist.
 - Wherever a plan that isn't refused stops, nobody holds a role that they neither had before nor are
@@ -190,8 +190,8 @@ run.
 ### A run does only what you confirmed
 - It makes one plan, from what the command line names, and prints all of it before it asks you or runs
   a step. No step runs in a dry run, or without `--yes` or the answer `yes`.
-- Once it has the directory to itself, it makes sure that the file's text and the date are still the
-  plan's, unless the file was piped in or the date came from `--today`.
+- Once it has the directory to itself, it makes sure that the file's text is still the plan's, unless
+  the file was piped in. Without `--today`, it does the same for the date.
 - A plan that deletes an active user without `--delete-active` is refused, even in a dry run, and so
   is one that would give its one user a role that they neither had before nor are meant to have. So is
   `--only` in a folder with no directory, and it never creates one.
